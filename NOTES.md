@@ -1,0 +1,13 @@
+# Notes
+
+## Open questions
+- SPEC.md gives no limits, but a term can grow or run for ever. The program refuses a term of more than 20,000 parts (variables, λs and applications), and a strategy gives up after 100,000 substitutions. It says so each time, and never calls such a term finished. Are those numbers enough?
+- SPEC.md doesn't say whether spelling out a definition is a step. Here it isn't: a name is only a short way to write its term.
+
+## Rules that must always hold
+1. A substitution never captures a free variable.
+2. Renaming is a step of its own. It happens only when a name would clash, and it leaves the term the same term.
+3. Terms that differ only in their bound names count as the same term, and no others do.
+4. A term is called finished only when no reduction remains anywhere inside it.
+5. The screen tells the truth: a variable has its binder's color, the step that's shown is the step that's taken, and a label or a name stands for just that term.
+6. A strategy's count is what I'd get by stepping through it myself, and a term that never finishes doesn't hang the program.

@@ -11,3 +11,6 @@
 4. A term is called finished only when no reduction remains anywhere inside it.
 5. The screen tells the truth: a variable has its binder's color, the step that's shown is the step that's taken, and a label or a name stands for just that term.
 6. A strategy's count is what I'd get by stepping through it myself, and a term that never finishes doesn't hang the program.
+
+## Other rules
+- Parentheses and λs can be written about 4,000 deep. Deeper text is refused with a message.

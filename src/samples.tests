@@ -34,3 +34,24 @@ fn Sketch.numbered(self, edit serial: Int) -> Term {
 }
 
 pub fn written(term: Term) -> Text { layout.pieces(term).map(piece => piece.text).join("") }
+
+// Every term of at most `max_parts` parts that can be made from the Letters.
+pub fn small_terms(max_parts: Int) -> List<Term> {
+  var by_parts: List<List<Sketch>> = [[], Letter.all.map(letter => Sketch.variable(letter))]
+  for parts in 2..=max_parts {
+    var sketches = List<Sketch>()
+    for letter in Letter.all {
+      for body in by_parts[parts - 1] { sketches.push(:function(letter, body)) }
+    }
+
+    for left_parts in 1..parts - 1 {
+      for left in by_parts[left_parts] {
+        for right in by_parts[parts - 1 - left_parts] { sketches.push(:call(left, right)) }
+      }
+    }
+
+    by_parts.push(sketches)
+  }
+
+  by_parts.flat_map(sketches => sketches.map(sketch => sketch.term()))
+}

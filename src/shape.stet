@@ -1,0 +1,25 @@
+// What a term means once its bound names are forgotten. Only claims use this module.
+//
+// A bound variable is the number of λs between it and its binder, and only a free one has a name.
+// So nothing can be captured in a shape, and two terms are the same term if their shapes are equal.
+import ./term { Term }
+
+pub spec type Shape = free(Text) | bound(Int) | function(Shape) | call(Shape, Shape)
+
+pub spec fn shape(term: Term) -> Shape {
+  match term {
+    :variable(name) => :free(name)
+    :function(binder, body) => :function(bind(shape(body), binder.name, 0))
+    :call(left, right) => :call(shape(left), shape(right))
+  }
+}
+
+// Ties the free variables called `name` to the λ that's `depth` λs further out.
+pub spec fn bind(whole: Shape, name: Text, depth: Int) -> Shape {
+  match whole {
+    :free(other) => if other == name { :bound(depth) } else { whole }
+    :bound(_) => whole
+    :function(body) => :function(bind(body, name, depth + 1))
+    :call(left, right) => :call(bind(left, name, depth), bind(right, name, depth))
+  }
+}

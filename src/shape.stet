@@ -23,3 +23,21 @@ pub spec fn bind(whole: Shape, name: Text, depth: Int) -> Shape {
     :call(left, right) => :call(bind(left, name, depth), bind(right, name, depth))
   }
 }
+
+// How many times `name` is free.
+pub spec fn free_count(whole: Shape, name: Text) -> Int {
+  claim result >= 0
+
+  match whole {
+    :free(other) => if other == name { 1 } else { 0 }
+    :bound(_) => 0
+    :function(body) => free_count(body, name)
+    :call(left, right) => free_count(left, name) + free_count(right, name)
+  }
+}
+
+pub proof fn binding_frees_nothing(whole: Shape, name: Text, depth: Int, other: Text) {
+  about free_count(bind(whole, name, depth), other)
+  claim free_count(bind(whole, name, depth), other)
+    == if other == name { 0 } else { free_count(whole, other) }
+}

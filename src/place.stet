@@ -1,0 +1,57 @@
+// Pointing at a part of a term.
+import ./shape { shape }
+import ./term { Term, call, function }
+
+// The way from the top of a term down to one of its parts.
+pub type Place = here | body(Place) | left(Place) | right(Place)
+
+pub fn part_at(term: Term, place: Place) -> Term? {
+  claim result == part_of(term, place)
+
+  match (term, place) {
+    (_, :here) => term
+    (:function(_, body), :body(rest)) => part_at(body, rest)
+    (:call(left, _), :left(rest)) => part_at(left, rest)
+    (:call(_, right), :right(rest)) => part_at(right, rest)
+    else => none
+  }
+}
+
+pub spec fn part_of(term: Term, place: Place) -> Term? {
+  match place {
+    :here => term
+    :body(rest) => if term is :function(_, body) { part_of(body, rest) } else { none }
+    :left(rest) => if term is :call(left, _) { part_of(left, rest) } else { none }
+    :right(rest) => if term is :call(_, right) { part_of(right, rest) } else { none }
+  }
+}
+
+// Returns the term with `part` in place of what was there.
+pub fn with_part(term: Term, place: Place, take part: Term) -> Term {
+  claim part_of(result, place) == old part
+  claim differs_only_at(term, result, place)
+  claim if part_of(term, place) is some(former) and shape(former) == shape(old part) {
+    shape(result) == shape(term)
+  }
+
+  match (term, place) {
+    (_, :here) => part
+    (:function(binder, body), :body(rest)) => function(binder, with_part(body, rest, part))
+    (:call(left, right), :left(rest)) => :call(Frozen.of(with_part(left, rest, part)), right)
+    (:call(left, right), :right(rest)) => :call(left, Frozen.of(with_part(right, rest, part)))
+    else => panic("the place isn't in the term")
+  }
+}
+
+pub spec fn differs_only_at(a: Term, b: Term, place: Place) -> Bool {
+  match (a, b, place) {
+    (_, _, :here) => true
+    (:function(a_binder, a_body), :function(b_binder, b_body), :body(rest)) =>
+      a_binder == b_binder and differs_only_at(a_body, b_body, rest)
+    (:call(a_left, a_right), :call(b_left, b_right), :left(rest)) =>
+      a_right == b_right and differs_only_at(a_left, b_left, rest)
+    (:call(a_left, a_right), :call(b_left, b_right), :right(rest)) =>
+      a_left == b_left and differs_only_at(a_right, b_right, rest)
+    else => false
+  }
+}

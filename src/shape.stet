@@ -41,3 +41,13 @@ pub proof fn binding_frees_nothing(whole: Shape, name: Text, depth: Int, other: 
   claim free_count(bind(whole, name, depth), other)
     == if other == name { 0 } else { free_count(whole, other) }
 }
+
+// Substitution as it should be: `part` takes the place of each free variable called `name`.
+pub spec fn plug(whole: Shape, name: Text, part: Shape) -> Shape {
+  match whole {
+    :free(other) => if other == name { part } else { whole }
+    :bound(_) => whole
+    :function(body) => :function(plug(body, name, part))
+    :call(left, right) => :call(plug(left, name, part), plug(right, name, part))
+  }
+}

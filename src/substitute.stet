@@ -1,0 +1,100 @@
+// Substitution, and the renaming that has to come first if a name would clash.
+import ./names { free_names, mentions, use_count }
+import ./place { Place, differs_only_at, part_at, part_of, with_part }
+import ./shape { Shape, bind, free_count, plug, shape }
+import ./term { Binder, Term, call, function }
+
+part proofs/substitute
+
+// How many λs in the term would capture a free variable of `argument`, if that were simply written
+// in place of `name`.
+pub spec fn clash_count(term: Term, name: Text, argument: Shape) -> Int {
+  claim result >= 0
+  claim if free_count(shape(term), name) == 0 { result == 0 }
+
+  match term {
+    :variable(_) => 0
+    :function(binder, body) => {
+      if binder.name == name { return 0 }
+      captures = free_count(argument, binder.name) > 0 and free_count(shape(body), name) > 0
+      clash_count(body, name, argument) + if captures { 1 } else { 0 }
+    }
+    :call(left, right) => clash_count(left, name, argument) + clash_count(right, name, argument)
+  }
+}
+
+// Returns the place of the leftmost of those λs.
+pub fn first_clash(term: Term, name: Text, argument: Term) -> Place? {
+  claim (result is none) == (clash_count(term, name, shape(argument)) == 0)
+  claim if result is some(found) { is_clash_at(term, found, name, shape(argument)) }
+
+  first_clash_with(term, name, free_names(argument), proof_only(shape(argument)))
+}
+
+fn first_clash_with(term: Term, name: Text, free: Set<Text>, argument: ProofOnly<Shape>) -> Place? {
+  proved require every other: Text { free.has(other) == (free_count(argument, other) > 0) }
+  claim (result is none) == (clash_count(term, name, argument) == 0)
+  claim if result is some(found) { is_clash_at(term, found, name, argument) }
+
+  match term {
+    :variable(_) => none
+    :function(binder, _) if binder.name == name => none
+    :function(binder, body) if free.has(binder.name) => if use_count(body, name) > 0 {
+      :here
+    } else {
+      none
+    }
+    :function(_, body) => :body(try first_clash_with(body, name, free, argument))
+    :call(left, right) => {
+      if first_clash_with(left, name, free, argument) is some(found) { return :left(found) }
+      :right(try first_clash_with(right, name, free, argument))
+    }
+  }
+}
+
+pub spec fn is_clash_at(term: Term, place: Place, name: Text, argument: Shape) -> Bool {
+  match (term, place) {
+    (:function(binder, body), :here) => binder.name != name
+      and free_count(argument, binder.name) > 0
+      and free_count(shape(body), name) > 0
+    (:function(binder, body), :body(rest)) =>
+      binder.name != name and is_clash_at(body, rest, name, argument)
+    (:call(left, _), :left(rest)) => is_clash_at(left, rest, name, argument)
+    (:call(_, right), :right(rest)) => is_clash_at(right, rest, name, argument)
+    else => false
+  }
+}
+
+// Writes `argument` in place of each free `name`. It never renames, so the caller has to rule out
+// a clash.
+pub fn substitute(term: Term, name: Text, argument: Term) -> Term {
+  proved require clash_count(term, name, shape(argument)) == 0
+  claim shape(result) == plug(shape(term), name, shape(argument))
+
+  match term {
+    :variable(other) => if other == name { argument } else { term }
+    :function(binder, _) if binder.name == name => {
+      proof plugging_nothing(shape(term), name, shape(argument))
+      term
+    }
+    :function(binder, body) => {
+      proof plugging_passes_a_binder(shape(body), name, shape(argument), binder.name, 0)
+      function(binder, substitute(body, name, argument))
+    }
+    :call(left, right) => call(substitute(left, name, argument), substitute(right, name, argument))
+  }
+}
+
+// Gives the λ at `place`, and the variables that it binds, a new name.
+pub fn rename(term: Term, place: Place, fresh: Text) -> Term {
+  proved require not mentions(term, fresh)
+  claim shape(result) == shape(term)
+
+  some(:function(binder, body)) = part_at(term, place) else panic("there's no λ to rename there")
+  proof parts_mention_no_more(term, place, fresh)
+  proof a_fresh_name_never_clashes(body, binder.name, fresh)
+  proof renaming_keeps_the_shape(shape(body), binder.name, fresh, 0)
+  renamed =
+    function(Binder { ..binder, name: fresh }, substitute(body, binder.name, :variable(fresh)))
+  with_part(term, place, renamed)
+}

@@ -15,3 +15,38 @@ pub fn nameless(term: Term, scope: [Text] = []) -> Nameless {
     :call(left, right) => :call(nameless(left, scope), nameless(right, scope))
   }
 }
+
+// Adds `by` to each index that points outside the term.
+fn shifted(term: Nameless, by: Int, depth: Int = 0) -> Nameless {
+  match term {
+    :free(_) => term
+    :bound(index) => :bound(if index >= depth { index + by } else { index })
+    :function(body) => :function(shifted(body, by, depth + 1))
+    :call(left, right) => :call(shifted(left, by, depth), shifted(right, by, depth))
+  }
+}
+
+fn opened(body: Nameless, argument: Nameless, depth: Int = 0) -> Nameless {
+  match body {
+    :bound(index) if index == depth => shifted(argument, depth)
+    :bound(index) if index > depth => :bound(index - 1)
+    :free(_) | :bound(_) => body
+    :function(inner) => :function(opened(inner, argument, depth + 1))
+    :call(left, right) => :call(opened(left, argument, depth), opened(right, argument, depth))
+  }
+}
+
+// Every term that's one substitution away, in the order in which the redexes begin.
+pub fn successors(term: Nameless) -> List<Nameless> {
+  match term {
+    :free(_) | :bound(_) => []
+    :function(body) => successors(body).map(next => Nameless.function(next))
+    :call(left, right) => {
+      var all = List<Nameless>()
+      if left is :function(body) { all.push(opened(body, right)) }
+      for next in successors(left) { all.push(:call(next, right)) }
+      for next in successors(right) { all.push(:call(left, next)) }
+      all
+    }
+  }
+}

@@ -51,3 +51,10 @@ pub spec fn plug(whole: Shape, name: Text, part: Shape) -> Shape {
     :call(left, right) => :call(plug(left, name, part), plug(right, name, part))
   }
 }
+
+pub proof fn plugging_counts(whole: Shape, name: Text, part: Shape, other: Text) {
+  about free_count(plug(whole, name, part), other)
+  claim free_count(plug(whole, name, part), other)
+    == free_count(whole, name) * free_count(part, other)
+      + if other == name { 0 } else { free_count(whole, other) }
+}

@@ -70,6 +70,7 @@ pub spec fn is_clash_at(term: Term, place: Place, name: Text, argument: Shape) -
 pub fn substitute(term: Term, name: Text, argument: Term) -> Term {
   proved require clash_count(term, name, shape(argument)) == 0
   claim shape(result) == plug(shape(term), name, shape(argument))
+  claim if argument is :variable(fresh) { is_respelled(term, result, name, fresh) }
 
   match term {
     :variable(other) => if other == name { argument } else { term }
@@ -85,16 +86,22 @@ pub fn substitute(term: Term, name: Text, argument: Term) -> Term {
   }
 }
 
-// Gives the λ at `place`, and the variables that it binds, a new name.
-pub fn rename(term: Term, place: Place, fresh: Text) -> Term {
-  proved require not mentions(term, fresh)
+// Gives the λ at `clash`, and the variables that it binds, a fresh name.
+pub fn remove_clash(term: Term, clash: Place, name: Text, argument: Term, fresh: Text) -> Term {
+  proved require is_clash_at(term, clash, name, shape(argument))
+  proved require not mentions(term, fresh) and not mentions(argument, fresh) and fresh != name
   claim shape(result) == shape(term)
+  claim clash_count(result, name, shape(argument)) == clash_count(term, name, shape(argument)) - 1
 
-  some(:function(binder, body)) = part_at(term, place) else panic("there's no λ to rename there")
-  proof parts_mention_no_more(term, place, fresh)
+  some(:function(binder, body)) = part_at(term, clash) else panic("there's no λ to rename there")
+  proof parts_mention_no_more(term, clash, fresh)
   proof a_fresh_name_never_clashes(body, binder.name, fresh)
   proof renaming_keeps_the_shape(shape(body), binder.name, fresh, 0)
-  renamed =
-    function(Binder { ..binder, name: fresh }, substitute(body, binder.name, :variable(fresh)))
-  with_part(term, place, renamed)
+  renamed_body = substitute(body, binder.name, :variable(fresh))
+  proof a_clash_is_a_function(term, clash, name, shape(argument))
+  proof respelling_keeps_clashes(body, renamed_body, binder.name, fresh, name, shape(argument))
+  renamed = function(Binder { ..binder, name: fresh }, renamed_body)
+  after = with_part(term, clash, renamed)
+  proof one_clash_fewer(term, after, clash, name, shape(argument))
+  after
 }

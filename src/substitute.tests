@@ -23,5 +23,6 @@ test "substitution stops at a λ of the same name" {
 }
 
 test "renaming changes one λ and only its own variables" {
-  expect written(rename(parse_term("y (λy.y (λy.y))"), :right(:here), "y1")) == "y (λy1.y1 (λy.y))"
+  renamed = remove_clash(parse_term("y (λy.x y (λy.y))"), :right(:here), "x", :variable("y"), "y1")
+  expect written(renamed) == "y (λy1.x y1 (λy.y))"
 }

@@ -33,6 +33,48 @@ proof fn a_fresh_name_never_clashes(term: Term, name: Text, fresh: Text) {
   claim clash_count(term, name, :free(fresh)) == 0
 }
 
-proof fn parts_mention_no_more(term: Term, place: Place, name: Text) {
+pub proof fn parts_mention_no_more(term: Term, place: Place, name: Text) {
   claim if part_of(term, place) is some(inner) and mentions(inner, name) { mentions(term, name) }
+}
+
+// Whether the terms are alike, except that some variables called `from` are now called `to`.
+pub spec fn is_respelled(a: Term, b: Term, from: Text, to: Text) -> Bool {
+  if a == b { return true }
+
+  match (a, b) {
+    (:variable(a_name), :variable(b_name)) => a_name == from and b_name == to
+    (:function(a_binder, a_body), :function(b_binder, b_body)) =>
+      a_binder == b_binder and is_respelled(a_body, b_body, from, to)
+    (:call(a_left, a_right), :call(b_left, b_right)) =>
+      is_respelled(a_left, b_left, from, to) and is_respelled(a_right, b_right, from, to)
+    else => false
+  }
+}
+
+proof fn respelling_keeps_clashes(
+  a: Term,
+  b: Term,
+  from: Text,
+  to: Text,
+  name: Text,
+  argument: Shape,
+) {
+  require is_respelled(a, b, from, to), name != from, name != to
+  claim free_count(shape(a), name) == free_count(shape(b), name)
+  claim clash_count(a, name, argument) == clash_count(b, name, argument)
+}
+
+proof fn a_clash_is_a_function(term: Term, place: Place, name: Text, argument: Shape) {
+  require is_clash_at(term, place, name, argument)
+  claim part_of(term, place) is some(inner) and is_clash_at(inner, :here, name, argument)
+}
+
+proof fn one_clash_fewer(a: Term, b: Term, place: Place, name: Text, argument: Shape) {
+  require is_clash_at(a, place, name, argument), differs_only_at(a, b, place)
+  require part_of(a, place) is some(a_part)
+    and part_of(b, place) is some(b_part)
+    and shape(a_part) == shape(b_part)
+    and clash_count(b_part, name, argument) == clash_count(a_part, name, argument) - 1
+  claim shape(a) == shape(b)
+  claim clash_count(b, name, argument) == clash_count(a, name, argument) - 1
 }

@@ -1,0 +1,72 @@
+// One step of a reduction: a substitution, or a renaming that makes way for one.
+import ./names { fresh_name }
+import ./place { Place, differs_only_at, part_at, part_of, with_part }
+import ./shape { free_count, plug, shape }
+import ./substitute { clash_count, first_clash, parts_mention_no_more, remove_clash, substitute }
+import ./term { Binder, Term, call, function }
+
+// A function that's applied to an argument: `(λparameter. body) argument`.
+pub data Redex { parameter: Binder, body: Term, argument: Term }
+
+pub type Action =
+  | substitution
+  // `binder` is the place of the λ within the redex's body.
+  | renaming(binder: Place, from: Text, to: Text)
+
+pub data Step { redex: Redex, action: Action, after: Term }
+
+// Takes the next step for the redex at `place`.
+pub fn step(term: Term, place: Place) -> Step {
+  spec redex = result.redex
+  spec name = redex.parameter.name
+  spec argument = shape(redex.argument)
+
+  // The step is about that redex, and changes nothing outside it.
+  claim part_of(term, place) is some(:call(:function(parameter, body), given))
+    and redex == Redex { parameter, body, argument: given }
+  claim differs_only_at(term, result.after, place)
+
+  // It's a renaming just when a name would clash.
+  claim (result.action is :substitution) == (clash_count(redex.body, name, argument) == 0)
+
+  // A renaming leaves the term the same term, with one clash fewer.
+  claim if result.action is not :substitution {
+    shape(result.after) == shape(term)
+      and part_of(result.after, place) is some(:call(:function(parameter, body), given))
+      and parameter == redex.parameter
+      and given == redex.argument
+      and clash_count(body, name, argument) == clash_count(redex.body, name, argument) - 1
+  }
+
+  // A substitution gives what it would if there were no bound names to get in the way.
+  claim if result.action is :substitution {
+    part_of(result.after, place) is some(reduced)
+      and shape(reduced) == plug(shape(redex.body), name, argument)
+  }
+
+  // Nothing is captured: what was free in the argument is free in every copy of it, and what was
+  // free in the function still is.
+  claim if result.action is :substitution and part_of(result.after, place) is some(reduced) {
+    every free: Text {
+      free_count(shape(reduced), free)
+        == free_count(shape(redex.body), name) * free_count(argument, free)
+          + if free == name { 0 } else { free_count(shape(redex.body), free) }
+    }
+  }
+
+  some(:call(:function(parameter, body), given)) =
+    part_at(term, place) else panic("there's no redex there")
+  found = Redex { parameter, body, argument: given }
+
+  clash = first_clash(body, parameter.name, given) else {
+    after = with_part(term, place, substitute(body, parameter.name, given))
+    return Step { redex: found, action: :substitution, after }
+  }
+
+  some(:function(binder, _)) = part_at(body, clash) else panic("a clash is always at a λ")
+  fresh = fresh_name(term, binder.name)
+  proof parts_mention_no_more(term, place, fresh)
+  renamed = remove_clash(body, clash, parameter.name, given, fresh)
+  after = with_part(term, place, call(function(parameter, renamed), given))
+  Step { redex: found, action: :renaming(clash, binder.name, fresh), after }
+}

@@ -50,3 +50,16 @@ pub fn successors(term: Nameless) -> List<Nameless> {
     }
   }
 }
+
+// The term after its leftmost redex that holds no other is reduced.
+pub fn innermost_successor(term: Nameless) -> Nameless? {
+  match term {
+    :free(_) | :bound(_) => none
+    :function(body) => :function(try innermost_successor(body))
+    :call(left, right) => {
+      if innermost_successor(left) is some(next) { return :call(next, right) }
+      if innermost_successor(right) is some(next) { return :call(left, next) }
+      if left is :function(body) { opened(body, right) } else { none }
+    }
+  }
+}

@@ -1,0 +1,124 @@
+// Finds the redexes in a term, and chooses among them.
+import ./place { Place, part_of }
+import ./term { Term }
+
+// Of the redexes that are inside no other, or that hold no other, each takes the leftmost. Both
+// reduce inside functions too.
+pub table Strategy | title: Str {
+  outermost        | "outermost-first"
+  innermost        | "innermost-first"
+}
+
+pub spec fn is_redex_at(term: Term, place: Place) -> Bool {
+  part_of(term, place) is some(:call(:function(_, _), _))
+}
+
+// No reduction remains anywhere inside the term.
+pub spec fn is_finished(term: Term) -> Bool {
+  every place: Place { not is_redex_at(term, place) }
+}
+
+// Returns the redex to reduce next, or none if the term is finished.
+pub fn Strategy.choose(self, term: Term) -> Place? {
+  claim (result is none) == is_finished(term)
+  claim if result is some(place) { is_redex_at(term, place) }
+
+  prove every place: Place {
+    if is_redex_at(term, place) { has_redex(term) }
+  } by {
+    a_redex_is_noticed(term, place)
+  }
+
+  match self {
+    :outermost => outermost(term)
+    :innermost => innermost(term)
+  }
+}
+
+fn outermost(term: Term) -> Place? {
+  claim if result is some(place) { is_redex_at(term, place) } else { not has_redex(term) }
+
+  match term {
+    :variable(_) => none
+    :function(_, body) => :body(try outermost(body))
+    :call(:function(_, _), _) => :here
+    :call(left, right) => {
+      if outermost(left) is some(place) { return :left(place) }
+      :right(try outermost(right))
+    }
+  }
+}
+
+fn innermost(term: Term) -> Place? {
+  claim if result is some(place) { is_redex_at(term, place) } else { not has_redex(term) }
+
+  match term {
+    :variable(_) => none
+    :function(_, body) => :body(try innermost(body))
+    :call(left, right) => {
+      if innermost(left) is some(place) { return :left(place) }
+      if innermost(right) is some(place) { return :right(place) }
+      if is_redex(term) { :here } else { none }
+    }
+  }
+}
+
+fn is_redex(term: Term) -> Bool { term is :call(:function(_, _), _) }
+
+pub fn redex_count(term: Term) -> Int {
+  match term {
+    :variable(_) => 0
+    :function(_, body) => redex_count(body)
+    :call(left, right) => own_count(term) + redex_count(left) + redex_count(right)
+  }
+}
+
+// Redexes are numbered from 0, in the order in which they begin when the term is written out.
+pub fn redex_number(term: Term, place: Place) -> Int {
+  match (term, place) {
+    (_, :here) => 0
+    (:function(_, body), :body(rest)) => redex_number(body, rest)
+    (:call(left, _), :left(rest)) => own_count(term) + redex_number(left, rest)
+    (:call(left, right), :right(rest)) =>
+      own_count(term) + redex_count(left) + redex_number(right, rest)
+    else => panic("the place isn't in the term")
+  }
+}
+
+pub fn numbered_redex(term: Term, number: Int) -> Place? {
+  claim if result is some(place) { is_redex_at(term, place) }
+
+  var to_skip = number
+  skip_redexes(term, edit to_skip)
+}
+
+fn skip_redexes(term: Term, edit to_skip: Int) -> Place? {
+  claim if result is some(place) { is_redex_at(term, place) }
+
+  match term {
+    :variable(_) => none
+    :function(_, body) => :body(try skip_redexes(body, edit to_skip))
+    :call(left, right) => {
+      if is_redex(term) and to_skip == 0 { return :here }
+      to_skip -= own_count(term)
+      if skip_redexes(left, edit to_skip) is some(place) { return :left(place) }
+      :right(try skip_redexes(right, edit to_skip))
+    }
+  }
+}
+
+fn own_count(term: Term) -> Int {
+  if is_redex(term) { 1 } else { 0 }
+}
+
+spec fn has_redex(term: Term) -> Bool {
+  match term {
+    :variable(_) => false
+    :function(_, body) => has_redex(body)
+    :call(left, right) => left is :function(_, _) or has_redex(left) or has_redex(right)
+  }
+}
+
+proof fn a_redex_is_noticed(term: Term, place: Place) {
+  claim if is_redex_at(term, place) { has_redex(term) }
+}

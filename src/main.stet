@@ -35,8 +35,11 @@ fn run_on_screen(edit app: App) -> ui.Ending {
 
 fn main() -> u8 {
   options = cli.read<Options>("lambda") catch e { return cli.report(e) }
-  start = parse.parse_term(options.term) catch e { return io.report(1, "lambda: --term: {e}") }
-  var app = App.new(start)
+  start = parse.parse_entry(options.term, Map(), 0) catch e {
+    return io.report(1, "lambda: --term: {e}")
+  }
+
+  var app = App.new(start.parsed.term)
   ending = run_on_screen(edit app) catch e {
     return io.report(1, "lambda: can't use the terminal: {e}")
   }

@@ -1,4 +1,4 @@
-import ./parse { parse_term }
+import ./samples { parse_term }
 
 test "a variable is free only outside the λs of its name" {
   sample = parse_term("x (λx. x (λx.x) x y) x (λz.z) z")

@@ -1,14 +1,50 @@
-// Reads terms, such as `(λx y. x) z`. A backslash can stand for λ.
+// Reads terms, such as `(λx y. x) 2`, and definitions, such as `twice = λf x. f (f x)`. A backslash
+// can stand for λ.
 import scan { ParseError, Scanner }
+import ./numeral { numeral, numeral_parts }
 import ./term { Binder, Term, call, function, max_parts }
 
 const name_chars = ascii_set_where(c => c is 'a'..='z' | 'A'..='Z' | '0'..='9' | '_' | '\'')
 
-type Parser { input: Scanner, next_serial: Int = 0, parts: Int = 0 }
+// A term, with every name and number spelled out, and how many parts that gives it.
+pub data Parsed { term: Term, parts: Int }
 
-pub fn parse_term(text: Str) -> Term {
-  var parser = Parser { input: scan.new(text, scan.Comments { line: "#" }) }
-  parser.whole_term()
+// `name` is there if the entry is a definition. `next_serial` is the first that it didn't use.
+pub data Entry { name: Text?, parsed: Parsed, next_serial: Int }
+
+type Parser {
+  input: Scanner,
+  definitions: read Map<Text, Parsed>,
+  defining: Text? = none,
+  bound: List<Text> = [],
+  next_serial: Int,
+  parts: Int = 0,
+}
+
+// Reads a term or a definition, and numbers its binders from `first_serial`.
+pub fn parse_entry(text: Str, definitions: Map<Text, Parsed>, first_serial: Int) -> Entry {
+  input = scan.new(text, scan.Comments { line: "#" })
+  var parser = Parser { input, definitions, next_serial: first_serial }
+  parser.defining = parser.defined_name()
+  whole = parser.whole_term()
+  Entry {
+    name: parser.defining,
+    parsed: Parsed { term: whole, parts: parser.parts },
+    next_serial: parser.next_serial,
+  }
+}
+
+// Reads `name =`, if that comes next.
+fn Parser.defined_name(edit self) -> Text? {
+  var ahead = @input
+  name = ahead.eat_word(name_chars)
+  if not ahead.eat_token("=") { return none }
+  if not is_name(name) {
+    fail @input.error("a definition's name has to begin with a letter")
+  }
+
+  @input = ahead
+  name
 }
 
 fn Parser.whole_term(edit self) -> Term fails ParseError {
@@ -29,7 +65,9 @@ fn Parser.applications(edit self) -> Term {
       inner
     } else if @input.eat_token("λ") or @input.eat_token("\\") {
       binders = @binders()
+      for binder in binders { @bound.push(binder.name) }
       var body = @applications()
+      @bound.truncate(@bound.size - binders.size)
       for binder in reverse binders { body = function(binder, body) }
       body
     } else {
@@ -61,22 +99,47 @@ fn Parser.binders(edit self) -> List<Binder> {
   binders
 }
 
+// Reads a variable, a number or the name of a definition. A parameter hides a definition.
 fn Parser.named(edit self) -> Term {
-  name = @input.eat_word(name_chars)
-  if not is_name(name) {
-    fail @input.error_at(@input.offset() - name.size, "expected a name, a λ or a (")
+  word = @input.eat_word(name_chars)
+  start = @input.offset() - word.size
+  if not word.is_empty() and word.bytes.all(byte => byte.is_digit()) { return @number(word) }
+  if not is_name(word) { fail @input.error_at(start, "expected a name, a λ or a (") }
+
+  if not @bound.has(word) {
+    if @defining is some(name) and name == word {
+      fail @input.error_at(start, "{word} can't use itself. For recursion, write Y (λself. …)")
+    }
+
+    if @definitions.get(word) is some(definition) {
+      @count_parts(definition.parts)
+      return definition.term
+    }
+
+    // A definition is spelled out wherever it's used, so a λ there could capture a free variable.
+    if @defining is not none {
+      fail @input.error_at(start, "{word} isn't a parameter or an earlier definition")
+    }
   }
 
   @count_parts(1)
-  :variable(name)
+  :variable(word)
+}
+
+fn Parser.number(edit self, digits: Str) -> Term {
+  some(number) = digits.to_int() else fail @too_large()
+  if not 0 <= number <= max_parts { fail @too_large() }
+  @count_parts(numeral_parts(number))
+  numeral(number)
 }
 
 fn Parser.count_parts(edit self, count: Int) {
-  if count > max_parts - @parts {
-    fail @input.error("this term has more than {max_parts.with_commas()} parts")
-  }
-
+  if count > max_parts - @parts { fail @too_large() }
   @parts += count
+}
+
+fn Parser.too_large(self) -> ParseError {
+  @input.error("this term has more than {max_parts.with_commas()} parts")
 }
 
 fn is_name(word: Str) -> Bool {

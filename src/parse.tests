@@ -1,4 +1,4 @@
-import ./samples { Sketch, written }
+import ./samples { Sketch, parse_term, written }
 
 fn problem(text: Str) -> Text {
   _ = parse_term(text) catch e { return "{e.column}: {e.message}" }
@@ -33,3 +33,28 @@ test "a term reads back as it was written" (sketch: Sketch) {
 }
 
 test "any text is read or refused" (text: Text) { _ = problem(text) }
+
+fn with_identity(text: Str) -> Entry {
+  identity = parse_entry("id = λx.x", Map(), 0)
+  parse_entry(text, Map.of_pairs([("id", identity.parsed)]), identity.next_serial)
+}
+
+test "names and numbers are spelled out, and their parts count" {
+  entry = with_identity("both = id 1")
+  expect entry.name == "both" and written(entry.parsed.term) == "(λx.x) (λf.λx.f x)"
+  expect entry.parsed.parts == 8
+  expect problem("9998") == "accepted"
+  expect problem(each("9999", "5000 5000", "99999999999999999999"))
+    .ends_with("more than 20,000 parts")
+}
+
+test "a parameter hides a definition, in its own body only" {
+  expect written(with_identity("(λid. id) id").parsed.term) == "(λid.id) (λx.x)"
+}
+
+test "a definition has no free variable that could be captured" {
+  expect problem("k = λx. y") == "9: y isn't a parameter or an earlier definition"
+  expect problem("k = (λx. x) x") == "13: x isn't a parameter or an earlier definition"
+  expect with_identity("id = λx. id x") fails ParseError { column: 10, .. }
+  expect problem("2 = λx.x") == "1: a definition's name has to begin with a letter"
+}

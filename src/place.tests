@@ -1,5 +1,4 @@
-import ./parse { parse_term }
-import ./samples { written }
+import ./samples { parse_term, written }
 
 test "a part is found and replaced by its place" {
   sample = parse_term("λx. a b c")

@@ -1,6 +1,5 @@
 import ./model { nameless }
-import ./parse { parse_term }
-import ./samples { Sketch, small_terms }
+import ./samples { Sketch, parse_term, small_terms }
 
 fn reads_same(a: Str, b: Str) -> Bool { is_same(parse_term(a), parse_term(b)) }
 

@@ -1,5 +1,6 @@
 // Terms for tests.
 import ./layout
+import ./parse { parse_entry }
 import ./term { Binder, Term, call, function }
 
 // With so few names, generated terms are full of shadowing and clashes.
@@ -55,3 +56,6 @@ pub fn small_terms(max_parts: Int) -> List<Term> {
 
   by_parts.flat_map(sketches => sketches.map(sketch => sketch.term()))
 }
+
+// Reads a term that uses no definitions.
+pub fn parse_term(text: Str) -> Term { parse_entry(text, Map(), 0).parsed.term }

@@ -1,6 +1,5 @@
 import ./model { nameless, successors }
-import ./parse { parse_term }
-import ./samples { Sketch, small_terms, written }
+import ./samples { Sketch, parse_term, small_terms, written }
 
 // The terms on the way to substituting the redex at the top.
 fn steps_of(text: Str) -> List<Text> {

@@ -1,6 +1,5 @@
 import ./model { Nameless, innermost_successor, nameless, successors }
-import ./parse { parse_term }
-import ./samples { Sketch, small_terms }
+import ./samples { Sketch, parse_term, small_terms }
 import ./step { step }
 
 // The term after the redex at `place` is substituted, with any renaming that that needs.

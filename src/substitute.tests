@@ -1,5 +1,4 @@
-import ./parse { parse_term }
-import ./samples { written }
+import ./samples { parse_term, written }
 
 fn clash(body: Str, argument: Str) -> Place? {
   first_clash(parse_term(body), "x", parse_term(argument))

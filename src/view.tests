@@ -1,5 +1,5 @@
 // A Session runs the view with no terminal.
-import ./parse { parse_term }
+import ./samples { parse_term }
 
 test "the screen shows the term and the keys" {
   var app = App.new(parse_term(`(\x. x) y`)), session = ui.Session.new((40, 10))

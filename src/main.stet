@@ -1,21 +1,25 @@
-// lambda [--term TERM]
+// lambda [FILE] [--term TERM]
 //
 // Reduces terms of the lambda calculus on the terminal, one step at a time.
 import cli
 import io
 import screen_io { ScreenIo }
+import system
 import terminal
 import extra/term_ui as ui
 import ./app { App }
-import ./parse
+import ./library { Library }
 import ./view
 
 // Reduces terms of the lambda calculus, one step at a time.
 data Options {
-  term: Text = "(λx y. x y x) (y z)",  // the term to start with
+  file: cli.File?,  // definitions and terms to load, beside the standard ones
+  term: Text?,      // the term to start with
 }
 
-Options is cli.Cli { term as "-t --term TERM" }
+Options is cli.Cli { file as "FILE", term as "-t --term TERM" }
+
+type Failure { message: Text }
 
 // How long the program has to finish after a signal such as SIGTERM.
 const time_to_stop = 5s
@@ -33,13 +37,40 @@ fn run_on_screen(edit app: App) -> ui.Ending {
   ending
 }
 
-fn main() -> u8 {
-  options = cli.read<Options>("lambda") catch e { return cli.report(e) }
-  start = parse.parse_entry(options.term, Map(), 0) catch e {
-    return io.report(1, "lambda: --term: {e}")
+// Starts with the term on the command line, or else the file's first, or else a standard one.
+fn load(options: Options) -> App {
+  var library = Library.standard(), start = 0
+  if options.file is some(file) {
+    text = io.read_text(file.path()) catch e { fail Failure { message: e.unquoted() } }
+    standard_count = library.exercises.size
+    library.load(text) catch e {
+      fail Failure { message: "{file.path().display()}:{e.line}:{e.column}: {e.message}" }
+    }
+
+    if library.exercises.size > standard_count { start = standard_count }
   }
 
-  var app = App.new(start.parsed.term)
+  if options.term is some(text) {
+    defined = library.add(text) catch e {
+      fail Failure { message: "--term: column {e.column}: {e.message}" }
+    }
+
+    if defined is not none {
+      fail Failure { message: "--term: expected a term, not a definition" }
+    }
+
+    start = library.exercises.size - 1
+  }
+
+  App.new(library.exercises[start].term)
+}
+
+fn main() -> u8 {
+  options = cli.read<Options>("lambda") catch e { return cli.report(e) }
+  var app = load(options) catch failure {
+    return io.report(1, "lambda: {system.unquoted_line(failure.message)}")
+  }
+
   ending = run_on_screen(edit app) catch e {
     return io.report(1, "lambda: can't use the terminal: {e}")
   }

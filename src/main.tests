@@ -1,9 +1,10 @@
 // These tests run the real main on a fake terminal. Time is simulated, so waiting takes no time.
 import sockets { FakeSignals }
-import system { FakeEnv, FakeLog, FakeStdin, FakeStdout }
+import system { FakeDisk, FakeEnv, FakeLog, FakeStdin, FakeStdout }
 import unix { FakeTerminal }
 
 with Env = FakeEnv.new(),
+  Fs, Disk, FileInfo, FileControl = FakeDisk.new(),
   Log = FakeLog.new(),
   Signals = FakeSignals.new(),
   Stdin = FakeStdin { input: [], stays_open: true },
@@ -34,4 +35,38 @@ test "the terminal is put back after SIGTERM" {
 test "it says so if there's no terminal" {
   Terminal.attached = false
   expect main() == 1 and Log.lines.any(line => line.contains("can't use the terminal"))
+}
+
+// Runs the program until it has drawn its first screen, and returns its exit code.
+fn run_with(arguments: List<Text>) -> u8 {
+  run_as_written()
+  Env.arguments = arguments
+  Stdin.after(1s, "q")
+  main()
+}
+
+test "it starts with the file's first term" {
+  Fs.files["own.lam"] = copy "self = λx. x x\nself apple\nself pear".bytes
+  expect run_with(["own.lam"]) == 0 and Stdout.out.contains("apple")
+}
+
+test "--term can use the file's definitions" {
+  Fs.files["own.lam"] = copy "self = λmine. mine mine\nself apple".bytes
+  expect run_with(["own.lam", "--term", "self plum"]) == 0
+  expect Stdout.out.contains("mine") and Stdout.out.contains("plum")
+}
+
+test "what can't be loaded is reported, and the screen isn't opened" {
+  Fs.files["own.lam"] = copy "# Mine\nself = λx. x y".bytes
+  expect run_with(["own.lam"]) == 1
+  expect run_with(["missing.lam"]) == 1
+  expect run_with(["--term", "(a"]) == 1
+  expect run_with(["--term", "a = 1"]) == 1
+  expect Stdout.out.is_empty()
+  expect Log.lines == [
+    "lambda: own.lam:2:14: y isn't a parameter or an earlier definition",
+    "lambda: missing.lam: no such file or folder",
+    "lambda: --term: column 3: expected a )",
+    "lambda: --term: expected a term, not a definition",
+  ]
 }

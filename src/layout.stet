@@ -1,27 +1,78 @@
-// Writes a term out as pieces of text.
-import ./term { Term }
+// Writes a term out as pieces of text, each with its color.
+import ./library { Library }
+import ./numeral { number_of, numeral }
+import ./term { Binder, Term }
 
-pub data Piece { text: Text }
+pub const color_count = 12
+
+pub type Color = Int where 0 <= it < color_count
+
+// A binder and its variables are `bound`. A definition's name, or a number, is `named`.
+pub type Ink = plain | free | named | bound(Color)
+
+pub data Piece { text: Text, ink: Ink = :plain }
+
+// How to write a term and all that it reduces to.
+pub type Notation {
+  colors: Map<Int, Color>,
+  library: Frozen<Library>,
+  // Whether a part that's an untouched copy of a definition or a number is written as its name.
+  pub uses_names: Bool = true,
+}
+
+// Deals the colors out to the binders of `start`, so that each can keep its own from step to step.
+pub fn Notation.new(start: Term, take library: Frozen<Library>) -> Notation {
+  var colors = Map<Int, Color>()
+  deal_colors(start, edit colors)
+  Notation { colors, library }
+}
+
+fn deal_colors(term: Term, edit colors: Map<Int, Color>) {
+  match term {
+    :variable(_) => {}
+    :function(binder, body) => {
+      if not colors.has(binder.serial) { colors[binder.serial] = colors.size % color_count }
+      deal_colors(body, edit colors)
+    }
+    :call(left, right) => {
+      deal_colors(left, edit colors)
+      deal_colors(right, edit colors)
+    }
+  }
+}
+
+pub fn Notation.pieces(self, term: Term) -> List<Piece> {
+  var writer = Writer { notation: self }
+  writer.spell_out(term, :alone)
+  writer.pieces
+}
 
 // Where a term stands decides whether it needs parentheses.
 type Position = alone | left | right
 
-pub fn pieces(term: Term) -> List<Piece> {
-  var writer = Writer {}
-  writer.write(term, :alone)
-  writer.pieces
+type Writer {
+  notation: read Notation,
+  pieces: List<Piece> = [],
+  // The colors of the binders around the part that's being written, by name and the nearest last.
+  scope: Map<Text, List<Color>> = Map(),
+  binders_by_color: [Int; color_count] = [0; color_count],
 }
 
-type Writer { pieces: List<Piece> = [] }
-
 fn Writer.write(edit self, term: Term, position: Position) {
+  if @name_for(term) is some(name) { @add(name, :named) } else { @spell_out(term, position) }
+}
+
+fn Writer.spell_out(edit self, term: Term, position: Position) {
   is_wrapped = needs_parentheses(term, position)
   if is_wrapped { @add("(") }
   match term {
-    :variable(name) => @add(name)
+    :variable(name) =>
+      @add(name, if @color_of(name) is some(color) { :bound(color) } else { :free })
     :function(binder, body) => {
-      @add("λ{binder.name}.")
+      color = @enter(binder)
+      @add("λ{binder.name}.", :bound(color))
       @write(body, :alone)
+      @leave(binder)
     }
     :call(left, right) => {
       @write(left, :left)
@@ -33,7 +84,36 @@ fn Writer.write(edit self, term: Term, position: Position) {
   if is_wrapped { @add(")") }
 }
 
-fn Writer.add(edit self, take text: Text) { @pieces.push(Piece { text }) }
+fn Writer.add(edit self, take text: Text, ink: Ink = :plain) { @pieces.push(Piece { text, ink }) }
+
+// The serials are compared too, so a term that the user wrote out is never replaced by a name.
+fn Writer.name_for(self, term: Term) -> Text? {
+  if not @notation.uses_names or term is :variable(_) { return none }
+  if number_of(term) is some(number) and term == numeral(number) { return "{number}" }
+  for name, definition in @notation.library.definitions {
+    if term == definition.term and @color_of(name) is none { return name }
+  }
+
+  none
+}
+
+fn Writer.color_of(self, name: Str) -> Color? { (try @scope.get(name)).last() }
+
+// A copy of a λ can end up inside another copy. It then takes a spare color, from the end that's
+// dealt out last.
+fn Writer.enter(edit self, binder: Binder) -> Color {
+  own = @notation.colors.get(binder.serial) else panic("a step never makes a new binder")
+  spare = @binders_by_color.find_last_where(count => count == 0)
+  color = if @binders_by_color[own] == 0 { own } else { spare else own }
+  @binders_by_color[color] += 1
+  @scope.get_or_insert(binder.name, []).push(color)
+  color
+}
+
+fn Writer.leave(edit self, binder: Binder) {
+  color = @scope.get_or_insert(binder.name, []).pop() else panic("it was never entered")
+  @binders_by_color[color] -= 1
+}
 
 fn needs_parentheses(term: Term, position: Position) -> Bool {
   match term {

@@ -18,8 +18,10 @@ pub type Library {
 
 const standard_text: Str = embed "standard.lam"
 
+pub fn Library.new() -> Library { Library {} }
+
 pub fn Library.standard() -> Library {
-  var library = Library {}
+  var library = Library.new()
   library.load(standard_text) catch e { panic("standard.lam is wrong: {e}") }
   library
 }

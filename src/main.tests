@@ -52,8 +52,8 @@ test "it starts with the file's first term" {
 
 test "--term can use the file's definitions" {
   Fs.files["own.lam"] = copy "self = λmine. mine mine\nself apple".bytes
-  expect run_with(["own.lam", "--term", "self plum"]) == 0
-  expect Stdout.out.contains("mine") and Stdout.out.contains("plum")
+  expect run_with(["own.lam", "--term", "self"]) == 0
+  expect Stdout.out.contains("λmine.") and not Stdout.out.contains("apple")
 }
 
 test "what can't be loaded is reported, and the screen isn't opened" {

@@ -1,5 +1,6 @@
 // Terms for tests.
-import ./layout
+import ./layout { Notation }
+import ./library { Library }
 import ./parse { parse_entry }
 import ./term { Binder, Term, call, function }
 
@@ -34,7 +35,12 @@ fn Sketch.numbered(self, edit serial: Int) -> Term {
   }
 }
 
-pub fn written(term: Term) -> Text { layout.pieces(term).map(piece => piece.text).join("") }
+// The term spelled out in full.
+pub fn written(term: Term) -> Text {
+  var notation = Notation.new(term, Frozen.of(Library.new()))
+  notation.uses_names = false
+  notation.pieces(term).map(piece => piece.text).join("")
+}
 
 // Every term of at most `max_parts` parts that can be made from the Letters.
 pub fn small_terms(max_parts: Int) -> List<Term> {
@@ -59,3 +65,9 @@ pub fn small_terms(max_parts: Int) -> List<Term> {
 
 // Reads a term that uses no definitions.
 pub fn parse_term(text: Str) -> Term { parse_entry(text, Map(), 0).parsed.term }
+
+pub fn read_with(library: Library, text: Str) -> Term {
+  var extended = copy library
+  _ = extended.add(text)
+  extended.exercises[library.exercises.size].term
+}

@@ -1,5 +1,6 @@
-// Writes a term out as pieces of text, each with its color.
+// Writes a term out as pieces of text, each with its color and its mark.
 import ./library { Library }
+import ./marks { Mark, Marks }
 import ./numeral { number_of, numeral }
 import ./term { Binder, Term }
 
@@ -10,7 +11,7 @@ pub type Color = Int where 0 <= it < color_count
 // A binder and its variables are `bound`. A definition's name, or a number, is `named`.
 pub type Ink = plain | free | named | bound(Color)
 
-pub data Piece { text: Text, ink: Ink = :plain }
+pub data Piece { text: Text, ink: Ink, mark: Mark? }
 
 // How to write a term and all that it reduces to.
 pub type Notation {
@@ -41,14 +42,14 @@ fn deal_colors(term: Term, edit colors: Map<Int, Color>) {
   }
 }
 
-pub fn Notation.pieces(self, term: Term) -> List<Piece> {
+pub fn Notation.pieces(self, term: Term, marks: Marks = :plain) -> List<Piece> {
   var writer = Writer { notation: self }
-  writer.spell_out(term, :alone)
+  writer.write(term, :top, marks, none)
   writer.pieces
 }
 
 // Where a term stands decides whether it needs parentheses.
-type Position = alone | left | right
+type Position = top | body | left | right
 
 type Writer {
   notation: read Notation,
@@ -58,46 +59,54 @@ type Writer {
   binders_by_color: [Int; color_count] = [0; color_count],
 }
 
-fn Writer.write(edit self, term: Term, position: Position) {
-  if @name_for(term) is some(name) { @add(name, :named) } else { @spell_out(term, position) }
-}
+// `mark` is the one that this part has from the term around it.
+fn Writer.write(edit self, term: Term, position: Position, marks: Marks, mark: Mark?) {
+  if marks is :all(inner_mark, inner) { return @write(term, position, inner, inner_mark) }
 
-fn Writer.spell_out(edit self, term: Term, position: Position) {
+  // A name would hide any marks inside it, and at the top it would leave nothing to look at.
+  if marks is :plain and position != :top and @name_for(term) is some(name) {
+    return @add(name, :named, mark)
+  }
+
   is_wrapped = needs_parentheses(term, position)
-  if is_wrapped { @add("(") }
+  if is_wrapped { @add("(", :plain, mark) }
   match term {
-    :variable(name) =>
-      @add(name, if @color_of(name) is some(color) { :bound(color) } else { :free })
+    :variable(name) => @add(name, @ink_of(name), mark)
     :function(binder, body) => {
       color = @enter(binder)
-      @add("λ{binder.name}.", :bound(color))
-      @write(body, :alone)
+      binder_mark = if marks is :function(some(own), _) { own } else { mark }
+      @add("λ{binder.name}.", :bound(color), binder_mark)
+      @write(body, :body, if marks is :function(_, inner) { inner } else { :plain }, mark)
       @leave(binder)
     }
     :call(left, right) => {
-      @write(left, :left)
-      @add(" ")
-      @write(right, :right)
+      @write(left, :left, if marks is :call(inner, _) { inner } else { :plain }, mark)
+      @add(" ", :plain, mark)
+      @write(right, :right, if marks is :call(_, inner) { inner } else { :plain }, mark)
     }
   }
 
-  if is_wrapped { @add(")") }
+  if is_wrapped { @add(")", :plain, mark) }
 }
 
-fn Writer.add(edit self, take text: Text, ink: Ink = :plain) { @pieces.push(Piece { text, ink }) }
+fn Writer.add(edit self, take text: Text, ink: Ink, mark: Mark?) {
+  @pieces.push(Piece { text, ink, mark })
+}
 
 // The serials are compared too, so a term that the user wrote out is never replaced by a name.
 fn Writer.name_for(self, term: Term) -> Text? {
   if not @notation.uses_names or term is :variable(_) { return none }
   if number_of(term) is some(number) and term == numeral(number) { return "{number}" }
   for name, definition in @notation.library.definitions {
-    if term == definition.term and @color_of(name) is none { return name }
+    if term == definition.term and @ink_of(name) is :free { return name }
   }
 
   none
 }
 
-fn Writer.color_of(self, name: Str) -> Color? { (try @scope.get(name)).last() }
+fn Writer.ink_of(self, name: Str) -> Ink {
+  if @scope.get(name) is some([.., nearest]) { :bound(nearest) } else { :free }
+}
 
 // A copy of a λ can end up inside another copy. It then takes a spare color, from the end that's
 // dealt out last.
@@ -118,7 +127,7 @@ fn Writer.leave(edit self, binder: Binder) {
 fn needs_parentheses(term: Term, position: Position) -> Bool {
   match term {
     :variable(_) => false
-    :function(_, _) => position != :alone
+    :function(_, _) => position is :left | :right
     :call(_, _) => position == :right
   }
 }

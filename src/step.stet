@@ -70,3 +70,19 @@ pub fn step(term: Term, place: Place) -> Step {
   after = with_part(term, place, call(function(parameter, renamed), given))
   Step { redex: found, action: :renaming(clash, binder.name, fresh), after }
 }
+
+// How many steps of each kind have been taken.
+pub data Tally { substitutions: Int = 0, renamings: Int = 0 }
+
+pub fn Tally.of(action: Action) -> Tally {
+  if action is :substitution { Tally { substitutions: 1 } } else { Tally { renamings: 1 } }
+}
+
+pub fn Tally.plus(self, other: Tally) -> Tally {
+  Tally {
+    substitutions: @substitutions + other.substitutions,
+    renamings: @renamings + other.renamings,
+  }
+}
+
+pub fn Tally.steps(self) -> Int { @substitutions + @renamings }

@@ -13,3 +13,21 @@ pub const max_parts = 20_000
 pub fn function(take binder: Binder, take body: Term) -> Term { :function(binder, Frozen.of(body)) }
 
 pub fn call(take left: Term, take right: Term) -> Term { :call(Frozen.of(left), Frozen.of(right)) }
+
+// Returns none if the term has more than `max_parts`. A substitution shares its copies, so it can
+// quickly make a term that would be slow to walk. This looks no further than the limit.
+pub fn part_count(term: Term) -> Int? {
+  var count = 0
+  if count_within_limit(term, edit count) { count } else { none }
+}
+
+fn count_within_limit(term: Term, edit count: Int) -> Bool {
+  count += 1
+  if count > max_parts { return false }
+  match term {
+    :variable(_) => true
+    :function(_, body) => count_within_limit(body, edit count)
+    :call(left, right) =>
+      count_within_limit(left, edit count) and count_within_limit(right, edit count)
+  }
+}

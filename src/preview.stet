@@ -24,9 +24,9 @@ fn substitution(redex: Redex) -> Preview {
   copies = use_count(redex.body, name)
   fate: Mark = if copies == 0 { :discarded } else { :argument }
   var explanation = match copies {
-    0 => "The argument ××× is thrown away, since the function never uses {name}."
-    1 => "The argument ═══ moves to the one place where {name} ▲ is used."
-    else => "The argument ═══ is copied to the {copies} places where {name} ▲ is used."
+    0 => "The argument (×) is thrown away, since the function never uses {name}."
+    1 => "The argument (═) moves to the one place where {name} (▲) is used."
+    else => "The argument (═) is copied to the {copies} places where {name} (▲) is used."
   }
 
   inside = redex_count(redex.argument)
@@ -48,7 +48,7 @@ fn renaming(redex: Redex, binder: Place, from: Text, to: Text) -> Preview {
   clashes = clash_marks(redex.body, redex.parameter.name, free_names(redex.argument), edit clashing)
 
   var explanation =
-    "λ{from} ! would capture the argument's free {from}, so it's renamed {to} first."
+    "λ{from} (!) would capture the argument's free {from}, so it's renamed {to} first."
   others = clashing[..clashing.size - 1].reversed()
   if not others.is_empty() { explanation.add(" Still to rename: λ{others.join(", λ")}.") }
 

@@ -25,7 +25,7 @@ test "what's copied is marked, and so is each copy" {
   expect shown("g ((λx. x (λx.x) x) (I y))") == """
     g ((λx.x (λx.x) x) (I y))
        ─▲▲▲▲────────▲─ ═════
-    The argument ═══ is copied to the 2 places where x ▲ is used. Each copy has 1 reduction inside it.
+    The argument (═) is copied to the 2 places where x (▲) is used. Each copy has 1 reduction inside it.
     g (I y (λx.x) (I y))
       ─═══────────═════─
     """
@@ -35,7 +35,7 @@ test "what's thrown away is crossed out" {
   expect shown("(λx. y) omega") == """
     (λx.y) omega
     ─▲▲▲── ×××××
-    The argument ××× is thrown away, since the function never uses x. That saves 1 reduction inside it.
+    The argument (×) is thrown away, since the function never uses x. That saves 1 reduction inside it.
     y
     ─
     """
@@ -45,7 +45,7 @@ test "a name is spelled out to show the step inside it" {
   expect shown("K 2 3") == """
     (λx.λy.x) 2 3
     ─▲▲▲───▲─ ═
-    The argument ═══ moves to the one place where x ▲ is used.
+    The argument (═) moves to the one place where x (▲) is used.
     (λy.2) 3
     ────═─
     """
@@ -55,7 +55,7 @@ test "every name that has to change is marked, and the first one changes" {
   expect shown("(λx y z w. x y z) (y z)") == """
     (λx.λy.λz.λw.x y z) (y z)
     ─▲▲▲!!!!!!───▲─!─── ═!═══
-    λy ! would capture the argument's free y, so it's renamed y1 first. Still to rename: λz.
+    λy (!) would capture the argument's free y, so it's renamed y1 first. Still to rename: λz.
     (λx.λy1.λz.λw.x y1 z) (y z)
     ─▲▲▲++++!!!───▲─++─── ═════
     """

@@ -1,14 +1,161 @@
 // What the screen shows, and what each key does.
 import extra/term_ui as ui
+import extra/tui { Run, Style }
 import ./app { App }
+import ./familiar { labels }
+import ./layout { Piece }
 import ./paint
+import ./place { Place }
+import ./preview { preview }
+import ./step { step }
+import ./strategy { Strategy, redex_count, redex_number }
+import ./term { max_parts, part_count }
+import ./trail { Stage }
+
+const bold = Style { bold: true }
+const faint = Style { dim: true }
+const good = Style { color: :green, bold: true }
+const warning = Style { color: :yellow, bold: true }
+
+// The rows that the two terms leave for everything else.
+const other_rows = 14
 
 // This runs again after every key or timer, so the state changes only inside a handler.
 pub fn show(edit app: App) {
-  ui.panel("Now", height: :fill, () => {
-    ui.styled_text(paint.runs(app.notation.pieces(app.term)))
+  ui.with_size((columns, rows) => {
+    ui.row(gap: 2, padding: (1, 0), style: Style { reverse: true }, () => {
+      ui.label(app.source.text, style: Style { reverse: true, bold: true }, width: :fit)
+      ui.label(app.source.note, style: Style { reverse: true }, align: :right, width: :fill)
+    })
+
+    // A term's rows leave room for the margins and a scrollbar.
+    room = Room { columns: max(columns - 3, 1), rows: max((rows - other_rows) / 2, 2) }
+    if app.trail.now.selected is some(place) {
+      next_step(app, place, room)
+    } else {
+      result(app, room)
+    }
+
+    ui.spacer()
   })
 
-  if ui.is_pressed(:char('q'), help: "quit") { ui.quit() }
-  ui.key_help()
+  key_bar()
+  handle_keys(edit app)
+}
+
+// The most that one term may take up.
+data Room { columns: Size, rows: Size }
+
+fn next_step(app: App, place: Place, room: Room) {
+  now = app.trail.now
+  next = step(now.term, place)
+  shown = preview(next, place)
+
+  heading("Now", selection_text(now, place))
+  term_box("now", app, app.notation.pieces(now.term, shown.before), room)
+  remarks(app)
+  heading("Next", if next.action is :substitution { "substitution" } else { "renaming" })
+  indented(() => ui.text(shown.explanation))
+  if part_count(next.after) is none {
+    message = "This step can't be taken: the term would have over {max_parts.with_commas()} parts."
+    indented(() => ui.text(message, style: warning))
+  } else {
+    term_box("next", app, app.notation.pieces(next.after, shown.after), room)
+  }
+}
+
+fn result(app: App, room: Room) {
+  heading("Now", "finished")
+  term_box("now", app, app.notation.pieces(app.trail.now.term), Room {
+    ..room,
+    rows: 2 * room.rows,
+  })
+
+  remarks(app)
+  indented(() => ui.text("Finished: no reduction remains anywhere inside it.", style: good))
+}
+
+fn selection_text(now: Stage, place: Place) -> Text {
+  count = redex_count(now.term)
+  if count == 1 { return "the only reduction" }
+
+  choosers = Strategy.all.filter(strategy => strategy.choose(now.term) == place)
+  chooser = match choosers {
+    [] => "your own pick"
+    [strategy] => "{strategy.title}'s pick"
+    else => "both strategies' pick"
+  }
+
+  "reduction {redex_number(now.term, place) + 1} of {count}, {chooser}"
+}
+
+fn remarks(app: App) {
+  known = labels(app.trail.now.term, app.library)
+  indented(() => {
+    if not known.is_empty() { ui.label("= {known.join(" = ")}", style: good) }
+    if app.trail.now.repeats is some(number) {
+      ui.label("This is the same term as at step {number}.", style: warning)
+    }
+  })
+}
+
+// A term that's too tall scrolls, and opens where its marks begin.
+fn term_box(name: Str, app: App, pieces: [Piece], room: Room) {
+  rows = paint.rows(pieces, room.columns)
+  height = min(rows.size, room.rows)
+  ui.scroll_list(name, rows.size, takes_focus: false, height: :fixed(height), index => {
+    row = rows[index]
+    indented(() => ui.styled_text(row.runs(pieces), wraps: false))
+  })
+
+  first_marked = if rows.find_where(row => row.is_signs) is some(signs) { signs - 1 } else { 0 }
+  is_new = ui.after(name, 0s)
+  has_moved = ui.has_changed(name, "{app.source.text} {app.trail.stage_count()} {first_marked}")
+  if is_new or has_moved { ui.scroll_to(name, first_marked) }
+}
+
+fn heading(title: Str, detail: Str = "") {
+  ui.canvas(height: :fixed(1), (edit frame) => {
+    frame.put(0, 0, "━".repeat(frame.columns), faint)
+    frame.put(2, 0, " {title} ", bold)
+    if not detail.is_empty() { frame.append("· {detail} ", Style {}) }
+  })
+}
+
+fn indented(children: fn()) { ui.column(padding: (1, 0), children) }
+
+const key_rows: List<List<(Text, Text)>> = [
+  [("Enter", "step"), ("←→", "pick"), ("o", "outermost"), ("i", "innermost"), ("u", "undo")],
+  [("r", "restart"), ("n", "names"), ("q", "quit")],
+]
+
+fn key_bar() {
+  for keys in key_rows {
+    var runs = List<Run>()
+    for (key, action) in keys {
+      runs.push(Run { text: " {key} ", style: bold })
+      runs.push(Run { text: "{action} ", style: faint })
+    }
+
+    ui.styled_text(runs, wraps: false)
+  }
+}
+
+fn handle_keys(edit app: App) {
+  if ui.is_pressed(:enter) or ui.is_pressed(:char(' ')) { app.trail.take_step() }
+  if ui.is_pressed(:left) { app.trail.move_selection(-1) }
+  if ui.is_pressed(:right) { app.trail.move_selection(1) }
+  if ui.is_pressed(:char('o')) { app.trail.follow(:outermost) }
+  if ui.is_pressed(:char('i')) { app.trail.follow(:innermost) }
+  if ui.is_pressed(:char('u')) or ui.is_pressed(:backspace) { app.trail.undo() }
+  if ui.is_pressed(:char('r')) { app.trail.restart() }
+  if ui.is_pressed(:char('n')) { app.notation.uses_names = not app.notation.uses_names }
+  if ui.is_pressed(:up) { scroll_terms(-2) }
+  if ui.is_pressed(:down) { scroll_terms(2) }
+  if ui.is_pressed(:char('q')) { ui.quit() }
+}
+
+fn scroll_terms(rows: Int) {
+  ui.scroll_by("now", rows)
+  ui.scroll_by("next", rows)
 }

@@ -1,8 +1,90 @@
 // A Session runs the view with no terminal.
 import ./library { Library }
 
-test "the screen shows the term and the keys" {
-  var app = App.new(Library.standard(), 0), session = ui.Session.new((40, 10))
-  frame = session.render((edit provider) => with ui.View = edit provider { show(edit app) })
-  expect frame.text().contains("(λx.λy.x y x) (y z)") and frame.text().contains("quit")
+const left = "\x1b[D"
+const right = "\x1b[C"
+const down = "\x1b[B"
+
+type Screen { app: App, session: ui.Session }
+
+fn Screen.new(text: Str, size: (Int, Int) = (80, 24)) -> Screen {
+  var library = Library.standard()
+  _ = library.add(text)
+  start = library.exercises.size - 1
+  var screen = Screen { app: App.new(library, start), session: ui.Session.new(size) }
+  _ = screen.press("")
+  screen
+}
+
+fn Screen.frame(edit self) -> tui.Frame {
+  edit app = @app
+  @session.render((edit provider) => with ui.View = edit provider { show(edit app) })
+}
+
+// Returns the screen's text, without the lines that fill out its headings.
+fn Screen.press(edit self, keys: Str) -> Text {
+  @session.send_keys(keys)
+  text = @frame().text().replace("━", "")
+  text.lines().map(line => line.trim_end()).join("\n")
+}
+
+test "a clash is shown, then renamed, and only then substituted" {
+  var screen = Screen.new("(λx y. x y x) (y z)")
+  expect screen.press("").contains("""
+     Now · the only reduction
+     (λx.λy.x y x) (y z)
+     ─▲▲▲!!!▲─!─▲─ ═!═══
+     Next · renaming
+     λy (!) would capture the argument's free y, so it's renamed y1 first.
+     (λx.λy1.x y1 x) (y z)
+     ─▲▲▲++++▲─++─▲─ ═════
+    """)
+  expect screen.press("\r").contains("""
+     Next · substitution
+     The argument (═) is copied to the 2 places where x (▲) is used.
+     λy1.y z y1 (y z)
+     ────═══────═════
+    """)
+  expect screen.press(" ").contains(" Now · finished\n λy1.y z y1 (y z)\n Finished")
+}
+
+test "a variable is drawn in its binder's color" {
+  var screen = Screen.new("λa b. c b a"), colors = Map<Text, tui.Color>()
+  for run in screen.frame().runs()[2] { colors[run.text] = run.style.color }
+  expect colors["λa."] == colors["a"] and colors["λb."] == colors["b"]
+  expect colors["a"] != colors["b"] and colors["c"] == :usual
+}
+
+test "the arrows and the strategies move the selection" {
+  var screen = Screen.new("I (I a) (I b)")
+  expect screen.press("").contains("reduction 1 of 3, outermost-first's pick")
+  expect screen.press("i").contains("reduction 2 of 3, innermost-first's pick")
+  expect screen.press(right).contains("reduction 3 of 3, your own pick")
+  expect screen.press("\r").contains("2 of 2, innermost-first's pick\n I ((λx.x) a) b")
+  expect screen.press("u{left}{left}{left}").contains("reduction 3 of 3")
+  expect screen.press("\r\rro").contains("reduction 1 of 3")
+}
+
+test "a result is labeled, and n spells names out" {
+  var screen = Screen.new("succ 1")
+  expect screen.press("n").contains("(λn.λf.λx.f (n f x)) (λf.λx.f x)")
+  expect screen.press("\r\r\r").contains(" λf.λx.f (f x)\n = 2\n Finished")
+}
+
+test "a familiar term that can still be reduced isn't called finished" {
+  var screen = Screen.new("omega")
+  shown = screen.press("\r")
+  expect shown.contains("= omega\n This is the same term as at step 0.")
+  expect not shown.contains("Finished") and not shown.contains("finished")
+}
+
+test "a step that's too large is refused, with the reason" {
+  var screen = Screen.new("(λx. x x) 5000")
+  expect screen.press("\r").contains("can't be taken: the term would have over 20,000 parts")
+}
+
+test "a tall term opens at its marks, and scrolls" {
+  var screen = Screen.new("top {"filler ".repeat(200)} (I y) {"filler ".repeat(200)} bottom")
+  expect screen.press("").contains("(λx.x) y")
+  expect screen.press(down.repeat(20)).count("filler bottom") >= 2
 }

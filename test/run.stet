@@ -30,6 +30,8 @@ fn main() {
   terminal = Exec.stream(child, :input) else panic("it has no terminal")
   var screen = tui.Pane.new(80, 24, 0)
   wait_for(terminal, edit screen, "(λx.λy.x y x) (y z)")
+  terminal.add("\r\r".bytes)
+  wait_for(terminal, edit screen, "Finished")
   terminal.add("q".bytes)
 
   // Read to the end, since it can't end while the terminal's buffer is full.

@@ -1,4 +1,5 @@
 // The state of the interface. This module knows nothing about the screen.
+import ./comparison { Comparison }
 import ./layout { Notation }
 import ./library { Library, Source }
 import ./trail { Trail }
@@ -8,7 +9,11 @@ pub type App {
   pub readonly source: Source,
   pub notation: Notation,
   pub trail: Trail,
+  pub readonly comparison: Comparison,
 }
+
+// How many parts of terms a strategy may make between two looks at the keyboard.
+const work_budget = 100_000
 
 // Starts on the library's exercise at `start`.
 pub fn App.new(take library: Library, start: Size) -> App {
@@ -19,5 +24,11 @@ pub fn App.new(take library: Library, start: Size) -> App {
     source: exercise.source,
     notation: Notation.new(exercise.term, shared_library),
     trail: Trail.new(exercise.term, :outermost),
+    comparison: Comparison.new(exercise.term),
   }
 }
+
+pub fn App.has_work(self) -> Bool { @comparison.is_running() }
+
+// Does a little of the work that goes on in the background.
+pub fn App.work(edit self) { @comparison.advance(work_budget) }

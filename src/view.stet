@@ -2,12 +2,13 @@
 import extra/term_ui as ui
 import extra/tui { Run, Style }
 import ./app { App }
+import ./comparison { outcome_text }
 import ./familiar { labels }
 import ./layout { Piece }
 import ./paint
 import ./place { Place }
 import ./preview { preview }
-import ./step { step }
+import ./step { Tally, step }
 import ./strategy { Strategy, redex_count, redex_number }
 import ./term { max_parts, part_count }
 import ./trail { Stage }
@@ -17,8 +18,8 @@ const faint = Style { dim: true }
 const good = Style { color: :green, bold: true }
 const warning = Style { color: :yellow, bold: true }
 
-// The rows that the two terms leave for everything else.
-const other_rows = 14
+// The rows that the two terms leave for the headings, the explanation and the steps.
+const other_rows = 8
 
 // This runs again after every key or timer, so the state changes only inside a handler.
 pub fn show(edit app: App) {
@@ -36,11 +37,13 @@ pub fn show(edit app: App) {
       result(app, room)
     }
 
-    ui.spacer()
+    step_list(app, columns)
   })
 
+  comparison_table(app)
   key_bar()
   handle_keys(edit app)
+  if app.has_work() and ui.every("work", 10ms) { app.work() }
 }
 
 // The most that one term may take up.
@@ -112,6 +115,49 @@ fn term_box(name: Str, app: App, pieces: [Piece], room: Room) {
   is_new = ui.after(name, 0s)
   has_moved = ui.has_changed(name, "{app.source.text} {app.trail.stage_count()} {first_marked}")
   if is_new or has_moved { ui.scroll_to(name, first_marked) }
+}
+
+fn step_list(app: App, columns: Size) {
+  heading("Steps")
+  count = app.trail.stage_count()
+  number_width = "{app.trail.now.tally.steps()}".size + 1
+  ui.scroll_list("steps", count, follows_end: true, takes_focus: false, index => {
+    stage = app.trail.stage(index)
+    move: Text = match stage.move {
+      :start => "start"
+      :substitution => "substitute"
+      :renaming(from, to) => "rename {from}→{to}"
+      :run(strategy) => "⋯ {strategy.name}"
+    }
+
+    number = "{stage.tally.steps()}".pad_start(number_width)
+    var runs: List<Run> = [Run { text: "{number} {move.pad_end(12)} ", style: faint }]
+    pieces = app.notation.pieces(stage.term)
+    for piece in pieces.first_items(columns) { runs.push(paint.text_of(piece)) }
+    ui.styled_text(runs, wraps: false)
+  })
+}
+
+fn comparison_table(app: App) {
+  heading("Strategies", app.comparison.verdict())
+  for attempt in app.comparison.attempts {
+    is_followed = attempt.strategy == app.trail.strategy
+    title = "{if is_followed { "▸" } else { " " }}{attempt.strategy.title}"
+    tally_row(title, attempt.tally, outcome_text(attempt))
+  }
+
+  now = app.trail.now
+  tally_row(" your steps", now.tally, if now.is_finished() { "finished" } else { "so far" })
+}
+
+fn tally_row(title: Str, tally: Tally, outcome: Str) {
+  substitutions = counted(tally.substitutions, "substitution")
+  ui.label("{title.pad_end(16)}{substitutions}{counted(tally.renamings, "renaming")}  {outcome}")
+}
+
+// A count and its noun, padded to line up with others.
+fn counted(count: Int, noun: Str) -> Text {
+  "{count.with_commas().pad_start(8)} {noun}{if count == 1 { " " } else { "s" }}"
 }
 
 fn heading(title: Str, detail: Str = "") {

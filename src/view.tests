@@ -28,6 +28,16 @@ fn Screen.press(edit self, keys: Str) -> Text {
   text.lines().map(line => line.trim_end()).join("\n")
 }
 
+// Lets the background work end.
+fn Screen.settle(edit self) -> Text {
+  while @app.has_work() {
+    @session.advance(10ms)
+    _ = @frame()
+  }
+
+  @press("")
+}
+
 test "a clash is shown, then renamed, and only then substituted" {
   var screen = Screen.new("(λx y. x y x) (y z)")
   expect screen.press("").contains("""
@@ -87,4 +97,32 @@ test "a tall term opens at its marks, and scrolls" {
   var screen = Screen.new("top {"filler ".repeat(200)} (I y) {"filler ".repeat(200)} bottom")
   expect screen.press("").contains("(λx.x) y")
   expect screen.press(down.repeat(20)).count("filler bottom") >= 2
+}
+
+test "the steps so far are listed, and a renaming is one of them" {
+  var screen = Screen.new("K y 2")
+  expect screen.press("\r\r\r").contains("""
+     0 start        K y 2
+     1 rename y→y1  (λx.λy1.x) y 2
+     2 substitute   (λy1.y) 2
+     3 substitute   y
+    """)
+}
+
+test "the strategies' counts are shown beside the student's" {
+  var screen = Screen.new("(λx y. x x) (I y)")
+  _ = screen.press("\r\r")
+  expect screen.settle().contains("""
+     Strategies · innermost-first saves 1 substitution
+    ▸outermost-first       3 substitutions       1 renaming   finished
+     innermost-first       2 substitutions       1 renaming   finished
+     your steps            1 substitution        1 renaming   so far
+    """)
+}
+
+test "keys work while a strategy is still going" {
+  var screen = Screen.new("Y g")
+  screen.session.advance(10ms)
+  shown = screen.press("\r")
+  expect shown.contains("still going") and shown.contains(" 1 substitute")
 }

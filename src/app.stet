@@ -1,4 +1,5 @@
 // The state of the interface. This module knows nothing about the screen.
+import ./attempt { Attempt }
 import ./comparison { Comparison }
 import ./layout { Notation }
 import ./library { Library, Source }
@@ -10,6 +11,8 @@ pub type App {
   pub notation: Notation,
   pub trail: Trail,
   pub readonly comparison: Comparison,
+  // A strategy that's taking the current term to its end. The trail gets its steps when it stops.
+  pub readonly run: Attempt? = none,
 }
 
 // How many parts of terms a strategy may make between two looks at the keyboard.
@@ -28,7 +31,24 @@ pub fn App.new(take library: Library, start: Size) -> App {
   }
 }
 
-pub fn App.has_work(self) -> Bool { @comparison.is_running() }
+pub fn App.start_run(edit self) {
+  @run = Attempt.new(@trail.strategy, @trail.now.term)
+  @work()
+}
 
-// Does a little of the work that goes on in the background.
-pub fn App.work(edit self) { @comparison.advance(work_budget) }
+pub fn App.stop_run(edit self) {
+  if @run.take() is some(attempt) { @trail.take_run(attempt) }
+}
+
+pub fn App.has_work(self) -> Bool { @run is not none or @comparison.is_running() }
+
+// Does a little of the work that goes on in the background. A run comes first, since the student is
+// waiting for it.
+pub fn App.work(edit self) {
+  if edit @run is some(attempt) {
+    attempt.advance(work_budget)
+    if attempt.outcome is not :running { @stop_run() }
+  } else {
+    @comparison.advance(work_budget)
+  }
+}

@@ -1,5 +1,5 @@
 // Both strategies' attempts at one term, side by side.
-import ./attempt { Attempt, max_substitutions }
+import ./attempt { Attempt, Outcome, max_substitutions }
 import ./strategy { Strategy }
 import ./term { Term, max_parts }
 
@@ -29,8 +29,8 @@ pub fn Comparison.verdict(self) -> Text {
   "{best.strategy.title} saves {saved.with_noun("substitution", "substitutions")}"
 }
 
-pub fn outcome_text(attempt: Attempt) -> Text {
-  match attempt.outcome {
+pub fn outcome_text(outcome: Outcome) -> Text {
+  match outcome {
     :running => "still going"
     :finished => "finished"
     :loops => "loops for ever"

@@ -1,5 +1,5 @@
 // The steps that the student has taken from a term, and the redex that she has selected next.
-import ./attempt { Attempt }
+import ./attempt { Attempt, Outcome }
 import ./place { Place }
 import ./same { is_same }
 import ./step { Step, Tally, step }
@@ -7,7 +7,7 @@ import ./strategy { Strategy, is_finished, is_redex_at, numbered_redex, redex_co
 import ./term { Term, part_count }
 
 // How a stage was reached. A `run` is all the steps of an Attempt at once.
-pub type Move = start | substitution | renaming(from: Text, to: Text) | run(Strategy)
+pub type Move = start | substitution | renaming(from: Text, to: Text) | run(Strategy, Outcome)
 
 pub type Stage {
   pub readonly term: Term,
@@ -82,7 +82,7 @@ pub fn Trail.take_step(edit self) {
 // Adds the steps of an attempt that began at the current term.
 pub fn Trail.take_run(edit self, attempt: Attempt) {
   if attempt.tally.steps() == 0 { return }
-  @arrive(attempt.term, :run(attempt.strategy), @now.tally.plus(attempt.tally))
+  @arrive(attempt.term, :run(attempt.strategy, attempt.outcome), @now.tally.plus(attempt.tally))
 }
 
 pub fn Trail.undo(edit self) {

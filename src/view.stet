@@ -3,6 +3,7 @@ import extra/term_ui as ui
 import extra/tui { Run, Style }
 import ./app { App }
 import ./comparison { outcome_text }
+import ./dialogs
 import ./familiar { labels }
 import ./layout { Piece }
 import ./paint
@@ -44,6 +45,7 @@ pub fn show(edit app: App) {
   key_bar()
   handle_keys(edit app)
   if app.has_work() and ui.every("work", 10ms) { app.work() }
+  dialogs.show(edit app)
 }
 
 // The most that one term may take up.
@@ -96,6 +98,10 @@ fn remarks(app: App) {
   known = labels(app.trail.now.term, app.library)
   indented(() => {
     if not known.is_empty() { ui.label("= {known.join(" = ")}", style: good) }
+    if app.trail.now.move is :run(strategy, outcome) and outcome is not :finished | :running {
+      ui.label("Stopped: {strategy.title} {outcome_text(outcome)}.", style: warning)
+    }
+
     if app.trail.now.repeats is some(number) {
       ui.label("This is the same term as at step {number}.", style: warning)
     }
@@ -127,7 +133,7 @@ fn step_list(app: App, columns: Size) {
       :start => "start"
       :substitution => "substitute"
       :renaming(from, to) => "rename {from}→{to}"
-      :run(strategy) => "⋯ {strategy.name}"
+      :run(strategy, _) => "⋯ {strategy.name}"
     }
 
     number = "{stage.tally.steps()}".pad_start(number_width)
@@ -143,7 +149,7 @@ fn comparison_table(app: App) {
   for attempt in app.comparison.attempts {
     is_followed = attempt.strategy == app.trail.strategy
     title = "{if is_followed { "▸" } else { " " }}{attempt.strategy.title}"
-    tally_row(title, attempt.tally, outcome_text(attempt))
+    tally_row(title, attempt.tally, outcome_text(attempt.outcome))
   }
 
   now = app.trail.now
@@ -171,8 +177,8 @@ fn heading(title: Str, detail: Str = "") {
 fn indented(children: fn()) { ui.column(padding: (1, 0), children) }
 
 const key_rows: List<List<(Text, Text)>> = [
-  [("Enter", "step"), ("←→", "pick"), ("o", "outermost"), ("i", "innermost"), ("u", "undo")],
-  [("r", "restart"), ("n", "names"), ("q", "quit")],
+  [("Enter", "step"), ("←→", "pick"), ("o", "outermost"), ("i", "innermost"), ("f", "finish")],
+  [("u", "undo"), ("r", "restart"), ("n", "names"), ("q", "quit")],
 ]
 
 fn key_bar() {
@@ -193,6 +199,7 @@ fn handle_keys(edit app: App) {
   if ui.is_pressed(:right) { app.trail.move_selection(1) }
   if ui.is_pressed(:char('o')) { app.trail.follow(:outermost) }
   if ui.is_pressed(:char('i')) { app.trail.follow(:innermost) }
+  if ui.is_pressed(:char('f')) { app.start_run() }
   if ui.is_pressed(:char('u')) or ui.is_pressed(:backspace) { app.trail.undo() }
   if ui.is_pressed(:char('r')) { app.trail.restart() }
   if ui.is_pressed(:char('n')) { app.notation.uses_names = not app.notation.uses_names }

@@ -4,6 +4,7 @@ import ./library { Library }
 const left = "\x1b[D"
 const right = "\x1b[C"
 const down = "\x1b[B"
+const escape = "\x1b"
 
 type Screen { app: App, session: ui.Session }
 
@@ -28,13 +29,14 @@ fn Screen.press(edit self, keys: Str) -> Text {
   text.lines().map(line => line.trim_end()).join("\n")
 }
 
+fn Screen.tick(edit self) {
+  @session.advance(10ms)
+  _ = @frame()
+}
+
 // Lets the background work end.
 fn Screen.settle(edit self) -> Text {
-  while @app.has_work() {
-    @session.advance(10ms)
-    _ = @frame()
-  }
-
+  while @app.has_work() { @tick() }
   @press("")
 }
 
@@ -125,4 +127,31 @@ test "keys work while a strategy is still going" {
   screen.session.advance(10ms)
   shown = screen.press("\r")
   expect shown.contains("still going") and shown.contains(" 1 substitute")
+}
+
+test "f finishes the term, and one undo takes that back" {
+  var screen = Screen.new("factorial 3")
+  _ = screen.press("\rf")
+  while screen.app.run is not none { screen.tick() }
+  shown = screen.press("")
+  expect shown.contains(" = 6\n Finished") and shown.contains(" 694 ⋯ outermost")
+  expect shown.contains("your steps          694 substitutions")
+  expect screen.press("u").contains("your steps            1 substitution ")
+}
+
+test "f says why a strategy didn't finish" {
+  var screen = Screen.new("K I omega")
+  shown = screen.press("if")
+  expect shown.contains("Stopped: innermost-first loops for ever.")
+  expect not shown.contains("Finished")
+  expect screen.press("of").contains(" = I\n Finished")
+}
+
+test "Esc stops a long run, and keeps its steps" {
+  var screen = Screen.new("Y g")
+  expect screen.press("f").contains("substitutions so far")
+  expect screen.press("\ru").contains("substitutions so far")
+    and screen.app.trail.stage_count() == 1
+  expect not screen.press(escape).contains("substitutions so far")
+  expect screen.app.trail.now.tally.substitutions > 100 and not screen.app.trail.now.is_finished()
 }

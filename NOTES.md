@@ -20,3 +20,4 @@
 - A strategy is said never to finish only when it has come back to the same term. One that stops at a limit is reported as such, since it might have finished later.
 - The strategies are compared from the start of the term, by substitutions. Renamings are counted apart, and don't decide which is better.
 - A run to the end is one line in the list of steps, and one undo takes all of it back.
+- Terms and definitions that are typed in last until the program ends. Nothing is saved.

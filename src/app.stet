@@ -3,7 +3,13 @@ import ./attempt { Attempt }
 import ./comparison { Comparison }
 import ./layout { Notation }
 import ./library { Library, Source }
+import ./strategy { Strategy }
 import ./trail { Trail }
+
+pub type Dialog = prompt | exercises | definitions | help
+
+// What came of the last thing that was typed.
+pub type Reply = defined(Text) | problem(Text)
 
 pub type App {
   pub readonly library: Frozen<Library>,
@@ -13,22 +19,47 @@ pub type App {
   pub readonly comparison: Comparison,
   // A strategy that's taking the current term to its end. The trail gets its steps when it stops.
   pub readonly run: Attempt? = none,
+  pub dialog: Dialog? = none,
+  // The exercise that's highlighted in the list.
+  pub listed: Size,
+  pub draft: Text = "",
+  pub reply: Reply? = none,
 }
 
 // How many parts of terms a strategy may make between two looks at the keyboard.
 const work_budget = 100_000
 
 // Starts on the library's exercise at `start`.
-pub fn App.new(take library: Library, start: Size) -> App {
-  shared_library = Frozen.of(library)
-  exercise = shared_library.exercises[start]
+pub fn App.new(library: Frozen<Library>, start: Size, strategy: Strategy = :outermost) -> App {
+  exercise = library.exercises[start]
   App {
-    library: shared_library,
+    library,
     source: exercise.source,
-    notation: Notation.new(exercise.term, shared_library),
-    trail: Trail.new(exercise.term, :outermost),
+    notation: Notation.new(exercise.term, library),
+    trail: Trail.new(exercise.term, strategy),
     comparison: Comparison.new(exercise.term),
+    listed: start,
   }
+}
+
+// Changes to another exercise, and keeps the student's settings.
+pub fn App.open(edit self, index: Size) {
+  uses_names = @notation.uses_names
+  self = App.new(@library, index, @trail.strategy)
+  @notation.uses_names = uses_names
+}
+
+// Opens the draft if it's a term. After a definition or a mistake, the prompt stays open.
+pub fn App.submit_draft(edit self) {
+  defined = @library.edit_value(library => library.add(@draft)) catch e {
+    @reply = :problem("Column {e.column}: {e.message}")
+    return
+  }
+
+  name = defined else return @open(@library.exercises.size - 1)
+  @notation.library = @library
+  @draft.clear()
+  @reply = :defined(name)
 }
 
 pub fn App.start_run(edit self) {

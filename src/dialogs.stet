@@ -1,14 +1,102 @@
 // The boxes that open over the main screen. While one is open, it takes every key.
 import extra/term_ui as ui
+import extra/tui { Run, Style }
 import ./app { App }
+import ./library { Source }
+
+const width: ui.Length = :fixed(80)
+const list_height: ui.Length = :percent(80)
 
 pub fn show(edit app: App) {
-  if app.run is some(attempt) {
-    progress = "{attempt.tally.substitutions.with_commas()} substitutions so far"
-    ui.dialog("run", "Finishing {attempt.strategy.title}", () => {
-      ui.label(progress)
-      if ui.is_pressed(:escape, help: "stop here") { app.stop_run() }
-      ui.key_help()
-    })
+  if app.run is not none { progress(edit app) }
+  match app.dialog {
+    none => {}
+    some(:prompt) => prompt(edit app)
+    some(:exercises) => exercises(edit app)
+    some(:definitions) => definitions(edit app)
+    some(:help) => help(edit app)
   }
+}
+
+fn progress(edit app: App) {
+  attempt = app.run else return
+  count = attempt.tally.substitutions.with_commas()
+  ui.dialog("run", "Finishing {attempt.strategy.title}", () => {
+    ui.label("{count} substitutions so far")
+    if ui.is_pressed(:escape, help: "stop here") { app.stop_run() }
+    ui.key_help()
+  })
+}
+
+fn prompt(edit app: App) {
+  ui.dialog("prompt", "Type a term or a definition", width: width, () => {
+    placeholder = `(\x y. x) 2   or   twice = \f x. f (f x)`
+    if ui.text_input("draft", edit app.draft, placeholder: placeholder, max_rows: 6) {
+      app.submit_draft()
+    }
+
+    match app.reply {
+      none => ui.label(`Type \ for λ, and Enter when you're done.`, style: Style { dim: true })
+      some(:defined(name)) => ui.text("Defined {name}.", style: Style { color: :green })
+      some(:problem(message)) => ui.text(message, style: Style { color: :red })
+    }
+
+    close_on_escape(edit app)
+  })
+}
+
+fn exercises(edit app: App) {
+  ui.dialog("exercises", "Terms", width: width, height: list_height, () => {
+    app.listed = ui.list("terms", app.library.exercises.size, app.listed, index => {
+      source_line(app.library.exercises[index].source)
+    })
+
+    if ui.is_pressed(:enter, help: "open") { app.open(app.listed) }
+    close_on_escape(edit app)
+  })
+}
+
+fn definitions(edit app: App) {
+  ui.dialog("definitions", "Definitions", width: width, height: list_height, () => {
+    sources = app.library.sources.values()
+    ui.scroll_list("names", sources.size, index => source_line(sources[index]))
+    close_on_escape(edit app)
+  })
+}
+
+fn source_line(source: Source) {
+  ui.styled_text([
+    Run { text: "{source.text.pad_end(28)}  " },
+    Run { text: source.note, style: Style { dim: true } },
+  ])
+}
+
+const help_text = """
+  Enter, Space  take the step shown under Next    u  undo      r  restart
+  ← →           pick a reduction yourself         f  finish by the strategy
+  o, i          follow outermost- or innermost-first
+  ↑ ↓           scroll a long term       PgUp PgDn  scroll the steps
+  n             spell out every name, or use names again
+  t  type a term or a definition     l  list terms     d  list definitions
+
+  A variable has the color of the λ that binds it. A free one has no color.
+
+  ───  the function that's applied       ▲▲▲  its parameter, and each use
+  ═══  the argument, and its copies      ×××  an argument that's thrown away
+  !!!  names that clash                  +++  a new name
+
+  Outermost-first takes the leftmost reduction that's inside no other.
+  Innermost-first takes the leftmost one that has no other inside it.
+  """
+
+fn help(edit app: App) {
+  ui.dialog("help", "Lambda Terms One Step Apart", width: width, () => {
+    ui.text(help_text)
+    close_on_escape(edit app)
+  })
+}
+
+fn close_on_escape(edit app: App) {
+  if ui.is_pressed(:escape, help: "close") { app.dialog = none }
+  ui.key_help()
 }

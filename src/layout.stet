@@ -1,6 +1,7 @@
 // Writes a term out as pieces of text, each with its color and its mark.
 import ./library { Library }
 import ./marks { Mark, Marks }
+import ./names { free_names }
 import ./numeral { number_of, numeral }
 import ./term { Binder, Term }
 
@@ -16,7 +17,8 @@ pub data Piece { text: Text, ink: Ink, mark: Mark? }
 // How to write a term and all that it reduces to.
 pub type Notation {
   colors: Map<Int, Color>,
-  library: Frozen<Library>,
+  free: Set<Text>,
+  pub library: Frozen<Library>,
   // Whether a part that's an untouched copy of a definition or a number is written as its name.
   pub uses_names: Bool = true,
 }
@@ -25,7 +27,7 @@ pub type Notation {
 pub fn Notation.new(start: Term, take library: Frozen<Library>) -> Notation {
   var colors = Map<Int, Color>()
   deal_colors(start, edit colors)
-  Notation { colors, library }
+  Notation { colors, free: free_names(start), library }
 }
 
 fn deal_colors(term: Term, edit colors: Map<Int, Color>) {
@@ -98,10 +100,14 @@ fn Writer.name_for(self, term: Term) -> Text? {
   if not @notation.uses_names or term is :variable(_) { return none }
   if number_of(term) is some(number) and term == numeral(number) { return "{number}" }
   for name, definition in @notation.library.definitions {
-    if term == definition.term and @ink_of(name) is :free { return name }
+    if term == definition.term and not @is_a_variable(name) { return name }
   }
 
   none
+}
+
+fn Writer.is_a_variable(self, name: Str) -> Bool {
+  @ink_of(name) is :bound(_) or @notation.free.has(name)
 }
 
 fn Writer.ink_of(self, name: Str) -> Ink {

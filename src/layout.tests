@@ -98,3 +98,10 @@ test "the colors alone say which λ binds what, as long as there are enough" (sk
     current = step(current, place).after
   }
 }
+
+test "a name isn't used if the term has a free variable that's spelled the same" {
+  var library = Library.standard()
+  start = read_with(library, "y (K I)")
+  _ = library.add("y = K I")
+  expect text_of(Notation.new(start, Frozen.of(library)).pieces(start)) == "y (K I)"
+}

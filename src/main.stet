@@ -62,7 +62,7 @@ fn load(options: Options) -> App {
     start = library.exercises.size - 1
   }
 
-  App.new(library, start)
+  App.new(Frozen.of(library), start)
 }
 
 fn main() -> u8 {

@@ -177,8 +177,22 @@ fn heading(title: Str, detail: Str = "") {
 fn indented(children: fn()) { ui.column(padding: (1, 0), children) }
 
 const key_rows: List<List<(Text, Text)>> = [
-  [("Enter", "step"), ("←→", "pick"), ("o", "outermost"), ("i", "innermost"), ("f", "finish")],
-  [("u", "undo"), ("r", "restart"), ("n", "names"), ("q", "quit")],
+  [
+    ("Enter", "step"),
+    ("←→", "pick"),
+    ("o", "outermost"),
+    ("i", "innermost"),
+    ("f", "finish"),
+    ("r", "restart"),
+  ],
+  [
+    ("u", "undo"),
+    ("t", "type a term"),
+    ("l", "list terms"),
+    ("d", "definitions"),
+    ("?", "help"),
+    ("q", "quit"),
+  ],
 ]
 
 fn key_bar() {
@@ -205,6 +219,10 @@ fn handle_keys(edit app: App) {
   if ui.is_pressed(:char('n')) { app.notation.uses_names = not app.notation.uses_names }
   if ui.is_pressed(:up) { scroll_terms(-2) }
   if ui.is_pressed(:down) { scroll_terms(2) }
+  if ui.is_pressed(:char('t')) { (app.dialog, app.reply) = (:prompt, none) }
+  if ui.is_pressed(:char('l')) { app.dialog = :exercises }
+  if ui.is_pressed(:char('d')) { app.dialog = :definitions }
+  if ui.is_pressed(:char('?')) { app.dialog = :help }
   if ui.is_pressed(:char('q')) { ui.quit() }
 }
 

@@ -1,5 +1,6 @@
 // A Session runs the view with no terminal.
 import ./library { Library }
+import ./model { nameless, successors }
 
 const left = "\x1b[D"
 const right = "\x1b[C"
@@ -12,7 +13,7 @@ fn Screen.new(text: Str, size: (Int, Int) = (80, 24)) -> Screen {
   var library = Library.standard()
   _ = library.add(text)
   start = library.exercises.size - 1
-  var screen = Screen { app: App.new(library, start), session: ui.Session.new(size) }
+  var screen = Screen { app: App.new(Frozen.of(library), start), session: ui.Session.new(size) }
   _ = screen.press("")
   screen
 }
@@ -154,4 +155,56 @@ test "Esc stops a long run, and keeps its steps" {
     and screen.app.trail.stage_count() == 1
   expect not screen.press(escape).contains("substitutions so far")
   expect screen.app.trail.now.tally.substitutions > 100 and not screen.app.trail.now.is_finished()
+}
+
+test "a typed definition can be used in a typed term, and labels results" {
+  var screen = Screen.new("x")
+  expect screen.press("tquad = \\n. times 4 n\r").contains("Defined quad.")
+  expect screen.press("eight = 8\rquad 2\r").contains(" 0 start        quad 2")
+  expect screen.press("f").contains(" = 8 = eight\n")
+  expect not screen.session.has_quit()
+}
+
+test "a mistake is explained, and stays there to be corrected" {
+  var screen = Screen.new("x")
+  expect screen.press("t(a b\r").contains("Column 5: expected a )")
+  expect screen.press(") c\r").contains(" Now · finished\n a b c")
+}
+
+test "a name that's defined again no longer stands for its old term" {
+  var screen = Screen.new("g I")
+  _ = screen.press("tI = K\r")
+  expect screen.press(escape).contains(" Now · finished\n g (λx.x)")
+}
+
+test "a term is opened from the list, with the same strategy" {
+  var screen = Screen.new("x")
+  expect screen.press("il").contains("Adding numbers")
+  shown = screen.press("\x1b[H{down}{down}\r")
+  expect shown.contains(" 0 start        plus 2 3") and shown.contains("▸innermost-first")
+}
+
+test "the definitions and the help open and close" {
+  var screen = Screen.new("x")
+  expect screen.press("d").contains("K = λx y. x")
+  expect not screen.press(escape).contains("K = λx y. x")
+  expect screen.press("?").contains("an argument that's thrown away")
+}
+
+type Columns = Int where 1 <= it <= 100
+type Rows = Int where 1 <= it <= 40
+
+test "any keys on any screen leave it truthful about finishing" (
+  choices: List<u8>,
+  columns: Columns,
+  rows: Rows,
+) {
+  var screen = Screen.new("(λx y. x (x y)) (K y) (S K omega)", (columns, rows))
+  for choice in choices.first_items(25) {
+    events = screen.session.active_events()
+    screen.session.send_event(events[choice % events.size])
+    if screen.press("").contains("Finished:") {
+      expect successors(nameless(screen.app.trail.now.term)).is_empty()
+    }
+  }
 }

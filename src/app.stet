@@ -57,7 +57,7 @@ pub fn App.submit_draft(edit self) {
   }
 
   name = defined else return @open(@library.exercises.size - 1)
-  @notation.library = @library
+  @notation = Notation.new(@trail.stage(0).term, @library, @notation.uses_names)
   @draft.clear()
   @reply = :defined(name)
 }

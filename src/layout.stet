@@ -16,18 +16,35 @@ pub data Piece { text: Text, ink: Ink, mark: Mark? }
 
 // How to write a term and all that it reduces to.
 pub type Notation {
-  colors: Map<Int, Color>,
-  free: Set<Text>,
-  pub library: Frozen<Library>,
+  colors: Frozen<Map<Int, Color>>,
+  // The definitions that can turn up in those terms.
+  names: Frozen<List<(Text, Term)>>,
   // Whether a part that's an untouched copy of a definition or a number is written as its name.
-  pub uses_names: Bool = true,
+  pub uses_names: Bool,
 }
 
 // Deals the colors out to the binders of `start`, so that each can keep its own from step to step.
-pub fn Notation.new(start: Term, take library: Frozen<Library>) -> Notation {
+pub fn Notation.new(start: Term, library: Library, uses_names: Bool = true) -> Notation {
   var colors = Map<Int, Color>()
   deal_colors(start, edit colors)
-  Notation { colors, free: free_names(start), library }
+
+  free = free_names(start)
+  var names = List<(Text, Term)>()
+  for name, definition in library.definitions {
+    if not free.has(name) and has_only_binders(definition.term, colors) {
+      names.push((name, definition.term))
+    }
+  }
+
+  Notation { colors: Frozen.of(colors), names: Frozen.of(names), uses_names }
+}
+
+fn has_only_binders(term: Term, colors: Map<Int, Color>) -> Bool {
+  match term {
+    :variable(_) => true
+    :function(binder, body) => colors.has(binder.serial) and has_only_binders(body, colors)
+    :call(left, right) => has_only_binders(left, colors) and has_only_binders(right, colors)
+  }
 }
 
 fn deal_colors(term: Term, edit colors: Map<Int, Color>) {
@@ -50,12 +67,20 @@ pub fn Notation.pieces(self, term: Term, marks: Marks = :plain) -> List<Piece> {
   writer.pieces
 }
 
+// The first `count` pieces, which are quick to find even if the term is large.
+pub fn Notation.first_pieces(self, term: Term, count: Size) -> List<Piece> {
+  var writer = Writer { notation: self, wanted: count }
+  writer.write(term, :top, :plain, none)
+  writer.pieces
+}
+
 // Where a term stands decides whether it needs parentheses.
 type Position = top | body | left | right
 
 type Writer {
   notation: read Notation,
   pieces: List<Piece> = [],
+  wanted: Size = Size.largest(),
   // The colors of the binders around the part that's being written, by name and the nearest last.
   scope: Map<Text, List<Color>> = Map(),
   binders_by_color: [Int; color_count] = [0; color_count],
@@ -63,6 +88,7 @@ type Writer {
 
 // `mark` is the one that this part has from the term around it.
 fn Writer.write(edit self, term: Term, position: Position, marks: Marks, mark: Mark?) {
+  if @pieces.size == @wanted { return }
   if marks is :all(inner_mark, inner) { return @write(term, position, inner, inner_mark) }
 
   // A name would hide any marks inside it, and at the top it would leave nothing to look at.
@@ -92,22 +118,18 @@ fn Writer.write(edit self, term: Term, position: Position, marks: Marks, mark: M
 }
 
 fn Writer.add(edit self, take text: Text, ink: Ink, mark: Mark?) {
-  @pieces.push(Piece { text, ink, mark })
+  if @pieces.size < @wanted { @pieces.push(Piece { text, ink, mark }) }
 }
 
 // The serials are compared too, so a term that the user wrote out is never replaced by a name.
 fn Writer.name_for(self, term: Term) -> Text? {
   if not @notation.uses_names or term is :variable(_) { return none }
   if number_of(term) is some(number) and term == numeral(number) { return "{number}" }
-  for name, definition in @notation.library.definitions {
-    if term == definition.term and not @is_a_variable(name) { return name }
+  for (name, defined) in @notation.names.value {
+    if term == defined and @ink_of(name) is :free { return name }
   }
 
   none
-}
-
-fn Writer.is_a_variable(self, name: Str) -> Bool {
-  @ink_of(name) is :bound(_) or @notation.free.has(name)
 }
 
 fn Writer.ink_of(self, name: Str) -> Ink {

@@ -7,7 +7,7 @@ import ./strategy { Strategy }
 fn written_steps(text: Str, count: Int) -> List<List<Piece>> {
   library = Library.standard()
   var current = read_with(library, text)
-  notation = Notation.new(current, Frozen.of(library))
+  notation = Notation.new(current, library)
   var all: List<List<Piece>> = [notation.pieces(current)]
   while all.size <= count and Strategy.outermost.choose(current) is some(place) {
     current = step(current, place).after
@@ -60,7 +60,7 @@ test "a name isn't used where a parameter hides it" {
 test "what's written reads back as the same term, at every step of every standard term" {
   library = Library.standard()
   for exercise in library.exercises {
-    notation = Notation.new(exercise.term, Frozen.of(library))
+    notation = Notation.new(exercise.term, library)
     var current = exercise.term
     for _ in 0..100 {
       expect nameless(read_with(library, text_of(notation.pieces(current)))) == nameless(current)
@@ -90,7 +90,7 @@ fn lambda_depth(term: Term) -> Int {
 
 test "the colors alone say which λ binds what, as long as there are enough" (sketch: Sketch) {
   var current = sketch.term()
-  notation = Notation.new(current, Frozen.of(Library.new()))
+  notation = Notation.new(current, Library.new())
   for _ in 0..4 {
     if lambda_depth(current) > color_count { return }
     expect nameless(parse_term(by_color(notation.pieces(current)))) == nameless(current)
@@ -103,5 +103,11 @@ test "a name isn't used if the term has a free variable that's spelled the same"
   var library = Library.standard()
   start = read_with(library, "y (K I)")
   _ = library.add("y = K I")
-  expect text_of(Notation.new(start, Frozen.of(library)).pieces(start)) == "y (K I)"
+  expect text_of(Notation.new(start, library).pieces(start)) == "y (K I)"
+}
+
+test "the first pieces are those of the whole" (sketch: Sketch, count: u8) {
+  notation = Notation.new(sketch.term(), Library.new())
+  expect notation.first_pieces(sketch.term(), count)
+    == notation.pieces(sketch.term()).first_items(count)
 }

@@ -5,7 +5,7 @@ import ./samples { Sketch, parse_term, written }
 import ./term { Term }
 
 fn painted(term: Term, marks: Marks, columns: Size) -> List<Text> {
-  pieces = Notation.new(term, Frozen.of(Library.new())).pieces(term, marks)
+  pieces = Notation.new(term, Library.new()).pieces(term, marks)
   rows(pieces, columns).map(row => row.runs(pieces).map(run => run.text).join(""))
 }
 

@@ -17,7 +17,7 @@ fn shown(text: Str) -> Text {
   place = Strategy.outermost.choose(start) else panic("it's finished")
   next = step(start, place)
   Preview { before, after, explanation } = preview(next, place)
-  notation = Notation.new(start, Frozen.of(library))
+  notation = Notation.new(start, library)
   "{drawn(notation.pieces(start, before))}\n{explanation}\n{drawn(notation.pieces(next.after, after))}"
 }
 
@@ -63,7 +63,7 @@ test "every name that has to change is marked, and the first one changes" {
 
 test "the λs marked as clashes are those that get renamed" (body: Sketch, argument: Sketch) {
   var current = call(function(Binder { name: "x", serial: -1 }, body.term()), argument.term())
-  notation = Notation.new(current, Frozen.of(Library.new()))
+  notation = Notation.new(current, Library.new())
   marked = notation.pieces(current, preview(step(current, :here), :here).before)
     .filter(piece => piece.mark == :clash and piece.text.starts_with("λ"))
     .map(piece => piece.text)

@@ -37,8 +37,7 @@ fn Sketch.numbered(self, edit serial: Int) -> Term {
 
 // The term spelled out in full.
 pub fn written(term: Term) -> Text {
-  var notation = Notation.new(term, Frozen.of(Library.new()))
-  notation.uses_names = false
+  notation = Notation.new(term, Library.new(), uses_names: false)
   notation.pieces(term).map(piece => piece.text).join("")
 }
 

@@ -1,0 +1,70 @@
+#!/usr/bin/env python3
+"""Steps through the largest terms and files in the built program, PROGRAM, on a pseudo-terminal.
+
+Each must be drawn, take keys while the strategies are counted, and end without a panic.
+"""
+import fcntl
+import os
+import pty
+import select
+import struct
+import termios
+import time
+
+
+def names(count):
+    return " ".join(f"v{n}" for n in range(count))
+
+
+FILES = {
+    "a large number": "succ 9990",
+    "the deepest term": f"(λx {names(19990)}. x) v19989",
+    "the longest row": "(λx. " + "x " * 9990 + ") y",
+    "the most clashes": "(λx " + "y " * 19990 + ". x) y",
+    "the most names to rename": f"(λx {names(6600)}. x) ({names(6600)})",
+    "a step that's too large": "(λx " + "y " * 9990 + ". x x) (λ" + "z " * 9990 + ". z)",
+    "the most parentheses": "(" * 4090 + "I a" + ")" * 4090,
+    "many definitions": "".join(f"d{n} = λa. a {n % 20}\n" for n in range(5000)) + "I " * 6600,
+    "a long list of pairs": "p0 = 0\n"
+    + "".join(f"p{n} = λs. s 1 p{n - 1}\n" for n in range(1, 2200))
+    + "p2199",
+}
+
+
+def read_until(terminal, wanted):
+    """Returns the output up to `wanted`, or up to the end if that's None."""
+    output, deadline = b"", time.monotonic() + 30
+    while wanted is None or wanted not in output:
+        assert time.monotonic() < deadline, f"timed out waiting for {wanted}"
+        if select.select([terminal], [], [], 1)[0]:
+            try:
+                chunk = os.read(terminal, 1 << 16)
+            except OSError:  # This is how Linux reports the end.
+                chunk = b""
+            if not chunk:
+                assert wanted is None, f"it ended without showing {wanted}: {output[-500:]}"
+                break
+            output += chunk
+    return output
+
+
+for title, text in FILES.items():
+    print(title, flush=True)
+    with open("terms.lam", "w", encoding="utf-8") as file:
+        file.write(text)
+
+    child, terminal = pty.fork()
+    if child == 0:
+        fcntl.ioctl(0, termios.TIOCSWINSZ, struct.pack("HHHH", 50, 160, 0, 0))
+        os.execve(os.environ["PROGRAM"], ["lambda", "terms.lam"], {"TERM": "xterm-256color"})
+
+    output = read_until(terminal, b"Strategies")
+    time.sleep(0.2)  # This gives the strategies a turn.
+    os.write(terminal, b"\r\r\x1b[D\rin\ruq")
+    output += read_until(terminal, None)
+    os.close(terminal)
+
+    # The interface survives a panic, and reports it this way once the screen has closed.
+    _, report, details = output.partition(b"task stopped")
+    assert not report, details[:1000].decode(errors="replace")
+    assert os.waitpid(child, 0)[1] == 0

@@ -15,3 +15,21 @@ test "the verdict names the strategy that does better" {
   expect verdict_on("K I omega") == "only outermost-first finished"
   expect verdict_on("omega") == "neither finished"
 }
+
+fn standard_comparison(note: Str) -> Comparison {
+  library = Library.standard()
+  exercise = library.exercises.first_where(exercise => exercise.source.note.starts_with(note))
+    else panic("no standard term says {note}")
+  var comparison = Comparison.new(exercise.term)
+  comparison.advance(Int.max_value())
+  comparison
+}
+
+test "the standard terms show what their notes say" {
+  expect standard_comparison("Innermost-first saves").verdict().starts_with("innermost-first saves")
+  expect standard_comparison("Outermost-first saves").verdict().starts_with("outermost-first saves")
+  expect standard_comparison("Only outermost").verdict() == "only outermost-first finished"
+  expect standard_comparison("Neither").verdict() == "neither finished"
+  expect standard_comparison(each("A name has", "A clash")).attempts
+    .all(attempt => attempt.tally.renamings > 0)
+}

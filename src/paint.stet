@@ -66,7 +66,7 @@ fn signs_of(piece: Piece) -> Run {
 
 table sign_style(mark: Mark) -> Style {
   :function or :parameter => Style { dim: true }
-  :argument               => Style { color: :green }
+  :argument               => Style { bold: true }
   :discarded              => Style { color: :red }
   :clash                  => Style { color: :red, bold: true }
   :renamed                => Style { color: :green, bold: true }

@@ -29,10 +29,8 @@ fn substitution(redex: Redex) -> Preview {
     else => "The argument (═) is copied to the {copies} places where {name} (▲) is used."
   }
 
-  inside = redex_count(redex.argument)
-  if copies != 1 and inside > 0 {
-    outcome = if copies == 0 { "That saves" } else { "Each copy has" }
-    explanation.add(" {outcome} {inside.with_noun("reduction", "reductions")} inside it.")
+  if copies != 1 and redex_count(redex.argument) > 0 {
+    explanation.add(" So is the unfinished work inside it.")
   }
 
   Preview {

@@ -25,7 +25,7 @@ test "what's copied is marked, and so is each copy" {
   expect shown("g ((λx. x (λx.x) x) (I y))") == """
     g ((λx.x (λx.x) x) (I y))
        ─▲▲▲▲────────▲─ ═════
-    The argument (═) is copied to the 2 places where x (▲) is used. Each copy has 1 reduction inside it.
+    The argument (═) is copied to the 2 places where x (▲) is used. So is the unfinished work inside it.
     g (I y (λx.x) (I y))
       ─═══────────═════─
     """
@@ -35,7 +35,7 @@ test "what's thrown away is crossed out" {
   expect shown("(λx. y) omega") == """
     (λx.y) omega
     ─▲▲▲── ×××××
-    The argument (×) is thrown away, since the function never uses x. That saves 1 reduction inside it.
+    The argument (×) is thrown away, since the function never uses x. So is the unfinished work inside it.
     y
     ─
     """

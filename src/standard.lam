@@ -31,7 +31,7 @@ factorial = Y (λself n. if (iszero n) 1 (times n (self (pred n))))
 (λx y. y) (a b) c              # An argument is thrown away
 plus 2 3                       # Adding numbers
 times 2 3                      # Multiplying them
-power 2 2                      # A clash, with no free variable in sight
+2 2                            # A clash, with no free variable in sight
 and true (not false)           # Logic
 second (pair 1 (succ 1))       # Taking a pair apart
 S K K                          # The identity, the long way round

@@ -25,10 +25,13 @@ const other_rows = 8
 // This runs again after every key or timer, so the state changes only inside a handler.
 pub fn show(edit app: App) {
   ui.with_size((columns, rows) => {
-    ui.row(gap: 2, padding: (1, 0), style: Style { reverse: true }, () => {
-      ui.label(app.source.text, style: Style { reverse: true, bold: true }, width: :fit)
-      ui.label(app.source.note, style: Style { reverse: true }, align: :right, width: :fill)
-    })
+    ui.styled_text(
+      [
+        Run { text: " {app.source.text}  ", style: bold },
+        Run { text: app.source.note, style: faint },
+      ],
+      wraps: false,
+    )
 
     // A term's rows leave room for the margins and a scrollbar.
     room = Room { columns: max(columns - 3, 1), rows: max((rows - other_rows) / 2, 2) }

@@ -5,6 +5,7 @@ import ./term { Term }
 pub fn is_same(a: Term, b: Term) -> Bool {
   claim result == (shape(a) == shape(b))
 
+  // At the top, neither term is under any λ.
   proof empty_scope_binds_nothing(shape(a), 0)
   proof empty_scope_binds_nothing(shape(b), 0)
   is_same_within(a, :empty, b, :empty)

@@ -5,6 +5,8 @@ import ./model { nameless, successors }
 const left = "\x1b[D"
 const right = "\x1b[C"
 const down = "\x1b[B"
+const page_up = "\x1b[5~"
+const page_down = "\x1b[6~"
 const escape = "\x1b"
 
 type Screen { app: App, session: ui.Session }
@@ -40,6 +42,26 @@ fn Screen.settle(edit self) -> Text {
   while @app.has_work() { @tick() }
   @press("")
 }
+
+// The lines between two headings.
+fn Screen.section(edit self, heading: Str, next_heading: Str) -> List<Text> {
+  lines = @frame().text().lines().map(line => copy line)
+  start = lines.find_where(line => line.starts_with("━━ {heading} ")) else panic("no {heading}")
+  end = lines.find_where(line => line.starts_with("━━ {next_heading} "))
+    else panic("no {next_heading}")
+  copy lines[start + 1..end]
+}
+
+// What's shown under Now and Next.
+fn Screen.terms(edit self) -> List<Text> { @section("Now", "Steps") }
+
+// Returns the numbers of the steps that are in view after these keys.
+fn Screen.steps_after(edit self, keys: Str) -> List<Int> {
+  @session.send_keys(keys)
+  @section("Steps", "Strategies").filter_map(line => line.words().first()?.to_int())
+}
+
+fn numbers(first: Int, last: Int) -> List<Int> { List.filled_by(last - first + 1, i => first + i) }
 
 test "a clash is shown, then renamed, and only then substituted" {
   var screen = Screen.new("(λx y. x y x) (y z)")
@@ -110,6 +132,64 @@ test "the steps so far are listed, and a renaming is one of them" {
      2 substitute   (λy1.y) 2
      3 substitute   y
     """)
+}
+
+test "PgUp goes back through a finished term's steps, and PgDn returns" {
+  var screen = Screen.new("minus 3 3")
+  expect screen.steps_after("\r".repeat(31)) == numbers(20, 31)
+  earlier = screen.steps_after(page_up)
+  expect earlier.has(19) and not earlier.has(31)
+
+  shown = screen.press(page_up.repeat(20))
+  expect shown.contains(" Steps\n  0 start        minus 3 3")
+  expect shown.contains(" λf.λx.x\n = 0 = false\n Finished")
+  expect shown.contains("your steps           31 substitutions       0 renamings")
+  expect screen.press(page_up) == shown
+  expect screen.steps_after(page_down.repeat(20)) == numbers(20, 31)
+}
+
+test "under a tall term, PgUp and PgDn move just the steps, and the arrows just the terms" {
+  var screen = Screen.new("factorial 3")
+  expect screen.steps_after("\r".repeat(60)) == [58, 59, 60]
+  terms = screen.terms()
+  expect screen.steps_after(page_down) == [58, 59, 60] and screen.terms() == terms
+
+  var seen = Set.of(screen.steps_after(page_up))
+  expect seen.has(57)
+  for _ in 0..57 {
+    seen.extend(screen.steps_after(page_up))
+    expect screen.terms() == terms
+  }
+
+  expect numbers(0, 57).all(number => seen.has(number))
+  now = screen.section("Now", "Next")
+  next = screen.section("Next", "Steps")
+  expect screen.steps_after(down) == [0, 1, 2]
+  expect screen.section("Now", "Next") != now and screen.section("Next", "Steps") != next
+}
+
+test "a step or an undo brings the newest step back into view" {
+  var screen = Screen.new("omega")
+  expect screen.steps_after("\r".repeat(30) + page_up.repeat(30)).has(0)
+  expect screen.steps_after("\r").last() == 31
+  expect screen.steps_after(page_up.repeat(30)).has(0)
+  expect screen.steps_after("u").last() == 30
+}
+
+test "PgUp and PgDn change nothing when all the steps fit" {
+  var screen = Screen.new("plus 2 3")
+  expect screen.steps_after("\r".repeat(6)) == numbers(0, 6)
+  shown = screen.press("")
+  expect screen.press(page_up) == shown and screen.press(page_down) == shown
+}
+
+test "PgUp and PgDn scroll the definitions, and not the steps behind them" {
+  var screen = Screen.new("minus 3 3")
+  expect not screen.press("\r".repeat(31) + "d").contains("factorial = ")
+  shown = screen.press(page_down)
+  expect shown.contains("factorial = ") and not shown.contains("I = λx. x")
+  expect screen.press(page_up).contains("I = λx. x")
+  expect screen.steps_after(escape) == numbers(20, 31)
 }
 
 test "the strategies' counts are shown beside the student's" {

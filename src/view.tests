@@ -1,9 +1,12 @@
 // A Session runs the view with no terminal.
+import ./attempt { Attempt }
 import ./library { Library }
 import ./model { nameless, successors }
+import ./trail { Trail }
 
 const left = "\x1b[D"
 const right = "\x1b[C"
+const up = "\x1b[A"
 const down = "\x1b[B"
 const page_up = "\x1b[5~"
 const page_down = "\x1b[6~"
@@ -287,4 +290,139 @@ test "any keys on any screen leave it truthful about finishing" (
       expect successors(nameless(screen.app.trail.now.term)).is_empty()
     }
   }
+}
+
+// The keys that the help names. Those in the last four rows open a box.
+table HelpKey | typed: Str {
+  enter       | "\r"
+  space       | " "
+  undo        | "u"
+  restart     | "r"
+  left        | left
+  right       | right
+  finish      | "f"
+  outermost   | "o"
+  innermost   | "i"
+  names       | "n"
+  up          | up
+  down        | down
+  page_up     | page_up
+  page_down   | page_down
+  prompt      | "t"
+  exercises   | "l"
+  definitions | "d"
+  help        | "?"
+}
+
+// Terms that leave the steps anything from one row to most of the screen.
+type Start = short | tall | tall_loop | long_explanation
+
+fn Start.text(self) -> Text {
+  filler = "filler ".repeat(150)
+  names = List.filled_by(40, i => "v{i}").join(" ")
+  match self {
+    :short => "minus 3 3"
+    :tall => "top (minus 3 3) {filler}"
+    :tall_loop => "omega {filler}"
+    :long_explanation => "(λx {names}. x) ({names})"
+  }
+}
+
+// The number of each line of Steps, whether or not it's in view.
+fn step_numbers(trail: Trail) -> List<Int> {
+  List.filled_by(trail.stage_count(), index => trail.stage(index).tally.steps())
+}
+
+// The student's term, selection and counts after a key, as the help has it.
+fn trail_after(take trail: Trail, key: HelpKey) -> Trail {
+  match key {
+    :enter | :space => trail.take_step()
+    :undo => trail.undo()
+    :restart => trail.restart()
+    :left => trail.move_selection(-1)
+    :right => trail.move_selection(1)
+    :outermost => trail.follow(:outermost)
+    :innermost => trail.follow(:innermost)
+    :finish => {
+      var attempt = Attempt.new(trail.strategy, trail.now.term)
+      attempt.advance(Int.max_value())
+      trail.take_run(attempt)
+    }
+    :names | :up | :down | :page_up | :page_down => {}
+    :prompt | :exercises | :definitions | :help => {}
+  }
+
+  trail
+}
+
+// Presses a key, and checks what it did to the student's work and to the screen.
+fn Screen.check_key(edit self, key: HelpKey) {
+  (trail, uses_names) = (copy @app.trail, @app.notation.uses_names)
+  (terms, before) = (@terms(), @steps_after(""))
+  _ = @press(key.typed)
+  while @app.run is not none { @tick() }
+  if key is :prompt | :exercises | :definitions | :help {
+    expect @app.dialog?.name == key.name
+    for behind in [page_up, page_down, down, page_up, escape] { _ = @press(behind) }
+  }
+
+  expect @app.trail == trail_after(trail, key) and @app.dialog is none
+  expect (@app.notation.uses_names != uses_names) == (key == :names)
+
+  // Steps shows at least one line, and leaves none out between its first and its last.
+  (all, after) = (step_numbers(@app.trail), @steps_after(""))
+  top = all.find(after[0]) else panic("step {after[0]} was never taken")
+  expect after == all[top..top + after.size]
+  if @app.trail.stage_count() != trail.stage_count() { expect after.last() == all.last() }
+
+  match key {
+    :page_up | :page_down => {
+      expect @terms() == terms and after.size == before.size
+      old_top = all.find(before[0]) else panic("scrolling lost step {before[0]}")
+      moved = if key == :page_up { old_top - top } else { top - old_top }
+      is_at_end = if key == :page_up { before[0] == 0 } else { before.last() == all.last() }
+      expect if is_at_end { moved == 0 } else { 1 <= moved <= before.size }
+    }
+    :up | :down => expect after == before
+    :prompt | :exercises | :definitions | :help => expect after == before and @terms() == terms
+    else => {}
+  }
+}
+
+type StepCount = Int where 0 <= it <= 40
+type FullColumns = Int where 80 <= it <= 120
+type FullRows = Int where 24 <= it <= 40
+
+test "every key does what the help says, and every step can be brought into view" (
+  start: Start,
+  taken: StepCount,
+  keys: List<HelpKey>,
+  columns: FullColumns,
+  rows: FullRows,
+) {
+  var screen = Screen.new(start.text(), (columns, rows))
+  _ = screen.press("\r".repeat(taken))
+  for key in keys.first_items(12) { screen.check_key(key) }
+
+  // A press moves by no more lines than are showing, so this passes every one.
+  while screen.steps_after("").first() != 0 { screen.check_key(:page_up) }
+  newest = screen.app.trail.now.tally.steps()
+  while screen.steps_after("").last() != newest { screen.check_key(:page_down) }
+}
+
+test "every key does what the help says after the steps were scrolled back" {
+  var screen = Screen.new(each(Start.all).text())
+  _ = screen.press("\r".repeat(each(20, 31)))
+  screen.check_key(:page_up)
+  screen.check_key(each(HelpKey.all))
+}
+
+test "the arrows scroll a tall term both ways, whether or not it's finished" {
+  var screen = Screen.new(Start.tall.text())
+  _ = screen.press("\r".repeat(each(20, 31)) + page_up)
+  terms = screen.terms()
+  screen.check_key(:down)
+  expect screen.terms() != terms
+  screen.check_key(:up)
+  expect screen.terms() == terms
 }

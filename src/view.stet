@@ -24,6 +24,10 @@ const other_rows = 8
 
 // This runs again after every key or timer, so the state changes only inside a handler.
 pub fn show(edit app: App) {
+  // A key goes to the first call that asks for it, and every scrolling list asks for PgUp and PgDn.
+  // So this has to come before anything is drawn.
+  handle_keys(edit app)
+
   ui.with_size((columns, rows) => {
     ui.styled_text(
       [
@@ -46,7 +50,6 @@ pub fn show(edit app: App) {
 
   comparison_table(app)
   key_bar()
-  handle_keys(edit app)
   if app.has_work() and ui.every("work", 10ms) { app.work() }
   dialogs.show(edit app)
 }
@@ -145,6 +148,9 @@ fn step_list(app: App, columns: Size) {
     for piece in pieces.first_items(columns) { runs.push(paint.text_of(piece)) }
     ui.styled_text(runs, wraps: false)
   })
+
+  // `follows_end` stops following once the student has scrolled back.
+  if ui.has_changed("steps", "{count}") { ui.scroll_to("steps", count) }
 }
 
 fn comparison_table(app: App) {
@@ -222,6 +228,8 @@ fn handle_keys(edit app: App) {
   if ui.is_pressed(:char('n')) { app.notation.uses_names = not app.notation.uses_names }
   if ui.is_pressed(:up) { scroll_terms(-2) }
   if ui.is_pressed(:down) { scroll_terms(2) }
+  if ui.is_pressed(:page_up) { scroll_steps(-1) }
+  if ui.is_pressed(:page_down) { scroll_steps(1) }
   if ui.is_pressed(:char('t')) { (app.dialog, app.reply) = (:prompt, none) }
   if ui.is_pressed(:char('l')) { app.dialog = :exercises }
   if ui.is_pressed(:char('d')) { app.dialog = :definitions }
@@ -232,4 +240,10 @@ fn handle_keys(edit app: App) {
 fn scroll_terms(rows: Int) {
   ui.scroll_by("now", rows)
   ui.scroll_by("next", rows)
+}
+
+// A page is as many steps as are in view.
+fn scroll_steps(pages: Int) {
+  (first, end) = ui.visible_items("steps")
+  ui.scroll_by("steps", pages * (end - first))
 }

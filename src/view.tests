@@ -195,6 +195,35 @@ test "PgUp and PgDn scroll the definitions, and not the steps behind them" {
   expect screen.steps_after(escape) == numbers(20, 31)
 }
 
+test "the steps of a term that's opened after scrolling back are followed again" {
+  var screen = Screen.new("minus 3 3")
+  expect screen.steps_after("\r".repeat(31) + page_up.repeat(2)).has(0)
+  expect screen.steps_after(each("l\r", "tminus 3 3\r", "r")) == [0]
+  expect screen.steps_after("\r".repeat(31)) == numbers(20, 31)
+}
+
+test "the steps stay where they are during a long run, and its end is brought into view" {
+  var screen = Screen.new("Y g")
+  before = screen.steps_after("\r".repeat(30) + page_up)
+  expect screen.press("f").contains("substitutions so far")
+  screen.tick()
+  last_line = before.last() else panic("no step is in view")
+  for key in [page_up, page_down] { expect screen.press(key).contains(" {last_line} substitute") }
+  expect screen.steps_after(escape).last() == screen.app.trail.now.tally.steps()
+}
+
+test "the newest step stays in view as the screen shrinks, once it has been paged back to" {
+  var screen = Screen.new("minus 3 3", (80, each(30, 60)))
+  _ = screen.press("\r".repeat(31) + page_up + page_down)
+  screen.session.resize((80, 24))
+  expect screen.steps_after("") == numbers(20, 31)
+}
+
+test "a PgUp that's typed ahead of the screen isn't lost" {
+  var screen = Screen.new("minus 3 3")
+  expect screen.steps_after("\r".repeat(31) + page_up) == numbers(8, 19)
+}
+
 test "the strategies' counts are shown beside the student's" {
   var screen = Screen.new("(λx y. x x) (I y)")
   _ = screen.press("\r\r")
@@ -373,7 +402,10 @@ fn Screen.check_key(edit self, key: HelpKey) {
   (all, after) = (step_numbers(@app.trail), @steps_after(""))
   top = all.find(after[0]) else panic("step {after[0]} was never taken")
   expect after == all[top..top + after.size]
-  if @app.trail.stage_count() != trail.stage_count() { expect after.last() == all.last() }
+  was_following = before.last() == trail.now.tally.steps() and key != :page_up
+  if was_following or @app.trail.stage_count() != trail.stage_count() {
+    expect after.last() == all.last()
+  }
 
   match key {
     :page_up | :page_down => {

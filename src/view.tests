@@ -417,6 +417,7 @@ fn Screen.check_key(edit self, key: HelpKey) {
     }
     :up | :down => expect after == before
     :prompt | :exercises | :definitions | :help => expect after == before and @terms() == terms
+    :enter | :space | :finish if trail.now.is_finished() => expect after == before
     else => {}
   }
 }

@@ -60,7 +60,7 @@ for title, text in FILES.items():
 
     output = read_until(terminal, b"Strategies")
     time.sleep(0.2)  # This gives the strategies a turn.
-    os.write(terminal, b"\r\r\x1b[D\rin\ruq")
+    os.write(terminal, b"\r\r\x1b[D\rin\r\x1b[5~\x1b[6~uq")
     output += read_until(terminal, None)
     os.close(terminal)
 

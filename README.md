@@ -29,7 +29,8 @@ A full-screen terminal program for students of the lambda calculus. You pick the
 | n | Spells out every name, or uses names again |
 | t | Lets you type a term or a definition |
 | l, d | Lists the terms, or the definitions |
-| ↑ ↓, PgUp PgDn | Scrolls a long term, or the steps |
+| ↑ ↓ | Scrolls a long term |
+| PgUp PgDn | Scrolls the steps |
 | ?, q | Explains the keys and the marks, or quits |
 
 ## Writing terms
@@ -54,6 +55,7 @@ These hold for every term. The proofs compare it with its *shape*, in which boun
 ## What's only tested
 - The order in which each strategy picks, its step count, and that a reported loop is one. These are compared with a separate model that uses de Bruijn's indexes.
 - Reading terms and files, the labels, and everything that's drawn: colors, marks, names, explanations and the word "Finished".
+- That each key does what the help says, that every step can be scrolled into view, and that scrolling leaves your term, selection and counts alone.
 - The limits in NOTES.md, and that the largest terms neither hang the program nor crash it.
 
 ## The code

@@ -1,8 +1,11 @@
 // One step of a reduction: a substitution, or a renaming that makes way for one.
-import ./names { fresh_name }
+import ./names { fresh_name, mentions }
 import ./place { Place, differs_only_at, part_at, part_of, with_part }
 import ./shape { free_count, plug, shape }
-import ./substitute { clash_count, first_clash, parts_mention_no_more, remove_clash, substitute }
+import ./substitute {
+  clash_count, first_clash, is_clash_at, is_filled_in, is_renamed_at, parts_mention_no_more,
+  remove_clash, substitute,
+}
 import ./term { Binder, Term, call, function }
 
 // A function that's applied to an argument: `(λparameter. body) argument`.
@@ -36,6 +39,21 @@ pub fn step(term: Term, place: Place) -> Step {
       and parameter == redex.parameter
       and given == redex.argument
       and clash_count(body, name, argument) == clash_count(redex.body, name, argument) - 1
+  }
+
+  // It changes just the λ that it reports, which did clash, from the old name that it reports to
+  // the new one. That name was nowhere in the term.
+  claim if result.action is :renaming(binder, from, to) {
+    is_clash_at(redex.body, binder, name, argument)
+      and not mentions(term, to)
+      and part_of(result.after, place) is some(:call(:function(_, body), _))
+      and is_renamed_at(redex.body, body, binder, from, to)
+  }
+
+  // A substitution renames nothing, in the body or in any copy of the argument.
+  claim if result.action is :substitution {
+    part_of(result.after, place) is some(reduced)
+      and is_filled_in(redex.body, reduced, name, redex.argument)
   }
 
   // A substitution gives what it would if there were no bound names to get in the way.

@@ -65,11 +65,41 @@ pub spec fn is_clash_at(term: Term, place: Place, name: Text, argument: Shape) -
   }
 }
 
+// Whether `after` is `before`, letter for letter, but with `argument` for each free `name`. Shapes
+// can't say this, since they forget what the λs are called.
+pub spec fn is_filled_in(before: Term, after: Term, name: Text, argument: Term) -> Bool {
+  match (before, after) {
+    (:variable(other), _) => after == if other == name { argument } else { before }
+    (:function(binder, body), :function(new_binder, new_body)) => new_binder == binder
+      and if binder.name == name {
+        new_body == body
+      } else {
+        is_filled_in(body, new_body, name, argument)
+      }
+    (:call(left, right), :call(new_left, new_right)) => is_filled_in(left, new_left, name, argument)
+      and is_filled_in(right, new_right, name, argument)
+    else => false
+  }
+}
+
+// Whether the λ at `place` and its own variables went from `from` to `to`, and nothing else
+// changed.
+pub spec fn is_renamed_at(before: Term, after: Term, place: Place, from: Text, to: Text) -> Bool {
+  differs_only_at(before, after, place)
+    and part_of(before, place) is some(:function(binder, body))
+    and part_of(after, place) is some(:function(new_binder, new_body))
+    and binder.name == from
+    and new_binder.name == to
+    and new_binder.serial == binder.serial
+    and is_filled_in(body, new_body, from, :variable(to))
+}
+
 // Writes `argument` in place of each free `name`. It never renames, so the caller has to rule out
 // a clash.
 pub fn substitute(term: Term, name: Text, argument: Term) -> Term {
   proved require clash_count(term, name, shape(argument)) == 0
   claim shape(result) == plug(shape(term), name, shape(argument))
+  claim is_filled_in(term, result, name, argument)
   claim if argument is :variable(fresh) { is_respelled(term, result, name, fresh) }
 
   match term {
@@ -92,6 +122,8 @@ pub fn remove_clash(term: Term, clash: Place, name: Text, argument: Term, fresh:
   proved require not mentions(term, fresh) and not mentions(argument, fresh) and fresh != name
   claim shape(result) == shape(term)
   claim clash_count(result, name, shape(argument)) == clash_count(term, name, shape(argument)) - 1
+  claim part_of(term, clash) is some(:function(binder, _))
+    and is_renamed_at(term, result, clash, binder.name, fresh)
 
   some(:function(binder, body)) = part_at(term, clash) else panic("there's no λ to rename there")
   proof parts_mention_no_more(term, clash, fresh)

@@ -55,3 +55,22 @@ pub spec fn differs_only_at(a: Term, b: Term, place: Place) -> Bool {
     else => false
   }
 }
+
+// Whether the part at `inner` is inside the part at `outer`, and isn't all of it.
+pub spec fn is_inside(inner: Place, outer: Place) -> Bool {
+  match (inner, outer) {
+    (:here, _) => false
+    (_, :here) => true
+    (:body(a), :body(b)) | (:left(a), :left(b)) | (:right(a), :right(b)) => is_inside(a, b)
+    else => false
+  }
+}
+
+// Whether the part at `first` ends before the part at `second` begins.
+pub spec fn is_left_of(first: Place, second: Place) -> Bool {
+  match (first, second) {
+    (:left(_), :right(_)) => true
+    (:body(a), :body(b)) | (:left(a), :left(b)) | (:right(a), :right(b)) => is_left_of(a, b)
+    else => false
+  }
+}

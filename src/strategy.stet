@@ -1,5 +1,6 @@
 // Finds the redexes in a term, and chooses among them.
-import ./place { Place, part_of }
+import ./place { Place, is_inside, is_left_of, part_of }
+import ./shape { Shape, bind, shape }
 import ./term { Term }
 
 // Of the redexes that are inside no other, or that hold no other, each takes the leftmost. Both
@@ -18,10 +19,43 @@ pub spec fn is_finished(term: Term) -> Bool {
   every place: Place { not is_redex_at(term, place) }
 }
 
+// Whether the strategy takes a redex at `first` sooner than one at `second`.
+pub spec fn Strategy.prefers(self, first: Place, second: Place) -> Bool {
+  is_left_of(first, second) or match self {
+    :outermost => is_inside(second, first)
+    :innermost => is_inside(first, second)
+  }
+}
+
+// The redex that the strategy takes in any term of this shape.
+pub spec fn Strategy.pick(self, whole: Shape) -> Place? {
+  match whole {
+    :free(_) | :bound(_) => none
+    :function(body) => :body(try @pick(body))
+    :call(left, right) => {
+      if self is :outermost and left is :function(_) { return :here }
+      if @pick(left) is some(place) { return :left(place) }
+      if @pick(right) is some(place) { return :right(place) }
+      if left is :function(_) { :here } else { none }
+    }
+  }
+}
+
 // Returns the redex to reduce next, or none if the term is finished.
 pub fn Strategy.choose(self, term: Term) -> Place? {
   claim (result is none) == is_finished(term)
   claim if result is some(place) { is_redex_at(term, place) }
+
+  // It's preferred to every other redex, and bound names have no say in it.
+  claim every other: Place {
+    if result is some(place) and is_redex_at(term, other) {
+      other == place or @prefers(place, other)
+    }
+  } by {
+    the_pick_is_preferred(self, term, other)
+  }
+
+  claim result == @pick(shape(term))
 
   prove every place: Place {
     if is_redex_at(term, place) { has_redex(term) }
@@ -37,6 +71,7 @@ pub fn Strategy.choose(self, term: Term) -> Place? {
 
 fn outermost(term: Term) -> Place? {
   claim if result is some(place) { is_redex_at(term, place) } else { not has_redex(term) }
+  claim result == Strategy.outermost.pick(shape(term))
 
   match term {
     :variable(_) => none
@@ -51,6 +86,7 @@ fn outermost(term: Term) -> Place? {
 
 fn innermost(term: Term) -> Place? {
   claim if result is some(place) { is_redex_at(term, place) } else { not has_redex(term) }
+  claim result == Strategy.innermost.pick(shape(term))
 
   match term {
     :variable(_) => none
@@ -121,4 +157,22 @@ spec fn has_redex(term: Term) -> Bool {
 
 proof fn a_redex_is_noticed(term: Term, place: Place) {
   claim if is_redex_at(term, place) { has_redex(term) }
+}
+
+proof fn binding_moves_no_pick(strategy: Strategy, whole: Shape, name: Text, depth: Int) {
+  about strategy.pick(bind(whole, name, depth))
+  claim strategy.pick(bind(whole, name, depth)) == strategy.pick(whole)
+}
+
+proof fn the_pick_is_preferred(strategy: Strategy, term: Term, other: Place) {
+  claim if is_redex_at(term, other) {
+    strategy.pick(shape(term)) is some(place) and (other == place or strategy.prefers(place, other))
+  }
+
+  match (term, other) {
+    (:function(_, body), :body(rest)) => the_pick_is_preferred(strategy, body, rest)
+    (:call(left, _), :left(rest)) => the_pick_is_preferred(strategy, left, rest)
+    (:call(_, right), :right(rest)) => the_pick_is_preferred(strategy, right, rest)
+    else => {}
+  }
 }

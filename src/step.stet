@@ -1,6 +1,7 @@
 // One step of a reduction: a substitution, or a renaming that makes way for one.
 import ./names { fresh_name, mentions }
 import ./place { Place, differs_only_at, part_at, part_of, with_part }
+import ./reduction { plugging_reduces, reduced_at }
 import ./shape { free_count, plug, shape }
 import ./substitute {
   clash_count, first_clash, is_clash_at, is_filled_in, is_renamed_at, parts_mention_no_more,
@@ -62,6 +63,10 @@ pub fn step(term: Term, place: Place) -> Step {
       and shape(reduced) == plug(shape(redex.body), name, argument)
   }
 
+  // So the whole term is reduced as in the textbook, and the λs around the redex keep their
+  // variables.
+  claim if result.action is :substitution { shape(result.after) == reduced_at(shape(term), place) }
+
   // Nothing is captured: what was free in the argument is free in every copy of it, and what was
   // free in the function still is.
   claim if result.action is :substitution and part_of(result.after, place) is some(reduced) {
@@ -78,6 +83,7 @@ pub fn step(term: Term, place: Place) -> Step {
 
   clash = first_clash(body, parameter.name, given) else {
     after = with_part(term, place, substitute(body, parameter.name, given))
+    proof plugging_reduces(term, after, place)
     return Step { redex: found, action: :substitution, after }
   }
 

@@ -1,5 +1,7 @@
 // A strategy's attempt to finish a term. It works a little at a time, since it may never get there.
+import ./course { coming_back_never_ends, never_finishes, shape_after }
 import ./same { is_same }
+import ./shape { shape }
 import ./step { Tally, step }
 import ./strategy { Strategy, is_finished }
 import ./term { Term, part_count }
@@ -15,6 +17,7 @@ pub type Outcome =
 
 pub type Attempt {
   pub readonly strategy: Strategy,
+  pub readonly start: Term,
   pub readonly term: Term,
   pub readonly tally: Tally = Tally {},
   pub readonly outcome: Outcome = :running,
@@ -22,12 +25,22 @@ pub type Attempt {
   // An earlier term, which is moved up each time the count of substitutions doubles. That finds a
   // loop of any length, as in Brent's algorithm.
   landmark: Term,
+  landmark_substitutions: ProofOnly<Int> = proof_only(0),
 }
   claim if @outcome is :finished { is_finished(@term) }
   claim if @outcome is :too_large | :gave_up { not is_finished(@term) }
+  // The term is the one that this many of the strategy's substitutions lead to.
+  claim shape_after(@strategy, shape(@start), @tally.substitutions) == shape(@term)
+  // A loop is reported only if no number of substitutions would finish the term.
+  claim if @outcome is :loops { never_finishes(@strategy, shape(@start)) }
+  claim 0 <= @landmark_substitutions <= @tally.substitutions
+  claim shape_after(@strategy, shape(@start), @landmark_substitutions) == shape(@landmark)
+  claim every method { @strategy == old @strategy and @start == old @start }
 
 pub fn Attempt.new(strategy: Strategy, start: Term, limit: Int = max_substitutions) -> Attempt {
-  Attempt { strategy, term: start, limit, landmark: start }
+  claim result.strategy == strategy and result.start == start and result.outcome is :running
+
+  Attempt { strategy, start, term: start, limit, landmark: start }
 }
 
 // Takes steps until the terms that it has made add up to `budget` parts, or it has an outcome.
@@ -59,8 +72,15 @@ fn Attempt.take_step(edit self) -> Int {
   @term = next.after
   @tally = @tally.plus(Tally.of(next.action))
   if next.action is :substitution {
-    if is_same(@term, @landmark) { @outcome = :loops }
-    if (@tally.substitutions & (@tally.substitutions - 1)) == 0 { @landmark = @term }
+    count = @tally.substitutions
+    if is_same(@term, @landmark) {
+      proof coming_back_never_ends(@strategy, shape(@start), @landmark_substitutions, count)
+      @outcome = :loops
+    }
+
+    if (count & (count - 1)) == 0 {
+      (@landmark, @landmark_substitutions) = (@term, proof_only(count))
+    }
   }
 
   parts

@@ -14,14 +14,30 @@ pub fn function(take binder: Binder, take body: Term) -> Term { :function(binder
 
 pub fn call(take left: Term, take right: Term) -> Term { :call(Frozen.of(left), Frozen.of(right)) }
 
+pub spec fn size_of(term: Term) -> Int {
+  claim result >= 1
+
+  match term {
+    :variable(_) => 1
+    :function(_, body) => 1 + size_of(body)
+    :call(left, right) => 1 + size_of(left) + size_of(right)
+  }
+}
+
 // Returns none if the term has more than `max_parts`. A substitution shares its copies, so it can
 // quickly make a term that would be slow to walk. This looks no further than the limit.
 pub fn part_count(term: Term) -> Int? {
+  claim if result is some(count) { count == size_of(term) }
+  claim (result is none) == (size_of(term) > max_parts)
+
   var count = 0
   if count_within_limit(term, edit count) { count } else { none }
 }
 
 fn count_within_limit(term: Term, edit count: Int) -> Bool {
+  claim result == (old count + size_of(term) <= max_parts)
+  claim if result { count == old count + size_of(term) }
+
   count += 1
   if count > max_parts { return false }
   match term {

@@ -2,9 +2,10 @@
 import ./attempt { Attempt, Outcome }
 import ./place { Place }
 import ./same { is_same }
+import ./shape { shape }
 import ./step { Step, Tally, step }
 import ./strategy { Strategy, is_finished, is_redex_at, numbered_redex, redex_count, redex_number }
-import ./term { Term, part_count }
+import ./term { Term, max_parts, part_count, size_of }
 
 // How a stage was reached. A `run` is all the steps of an Attempt at once.
 pub type Move = start | substitution | renaming(from: Text, to: Text) | run(Strategy, Outcome)
@@ -28,7 +29,27 @@ pub fn Stage.is_finished(self) -> Bool {
   @selected is none
 }
 
-pub fn Stage.next_step(self) -> Step? { step(@term, try @selected) }
+// This is both the step that's shown and the one that `Trail.take_step` takes.
+pub fn Stage.next_step(self) -> Step? {
+  claim if @selected is some(place) { result == step(@term, place) } else { result is none }
+
+  step(@term, try @selected)
+}
+
+// Whether this is the stage that `taken` leads to from `before`, and says so.
+spec fn Stage.follows(self, before: Stage, taken: Step) -> Bool {
+  substitutions = @tally.substitutions - before.tally.substitutions
+  renamings = @tally.renamings - before.tally.renamings
+  @term == taken.after and match taken.action {
+    :substitution => @move is :substitution and substitutions == 1 and renamings == 0
+    :renaming(_, from, to) => @move == :renaming(from, to) and substitutions == 0 and renamings == 1
+  }
+}
+
+// Whether the strategy's pick is selected.
+spec fn Stage.is_led_by(self, strategy: Strategy) -> Bool {
+  @selected == strategy.pick(shape(@term))
+}
 
 pub type Trail {
   pub readonly now: Stage,
@@ -38,6 +59,9 @@ pub type Trail {
 }
 
 pub fn Trail.new(start: Term, strategy: Strategy) -> Trail {
+  claim result.now.term == start and result.now.tally == Tally {} and result.earlier.is_empty()
+  claim result.strategy == strategy and result.now.is_led_by(strategy)
+
   selected = strategy.choose(start)
   Trail {
     now: Stage { term: start, selected, move: :start, tally: Tally {}, repeats: none },
@@ -51,13 +75,32 @@ pub fn Trail.stage(self, index: Size) -> read Stage {
   if index == @earlier.size { @now } else { @earlier[index].value }
 }
 
+// Whether the two trails have the same steps, terms and counts, whatever is selected now.
+spec fn Trail.has_the_steps_of(self, other: Trail) -> Bool {
+  @earlier == other.earlier
+    and @now.term == other.now.term
+    and @now.move == other.now.move
+    and @now.tally == other.now.tally
+    and @now.repeats == other.now.repeats
+}
+
+// Whether this is `before` with one more stage.
+spec fn Trail.extends(self, before: Trail) -> Bool {
+  @strategy == before.strategy and @earlier == before.earlier + [Frozen.of(before.now)]
+}
+
 pub fn Trail.follow(edit self, strategy: Strategy) {
+  claim @strategy == strategy and @now.is_led_by(strategy)
+  claim @has_the_steps_of(old self)
+
   @strategy = strategy
   @now = Stage { ..@now, selected: strategy.choose(@now.term) }
 }
 
 // Moves the selection to the right by that many redexes, and round from the last to the first.
 pub fn Trail.move_selection(edit self, by: Int) {
+  claim @has_the_steps_of(old self) and @strategy == old @strategy
+
   place = @now.selected else return
   number = (redex_number(@now.term, place) + by).floor_mod(redex_count(@now.term))
   selected = numbered_redex(@now.term, number) else panic("a redex that was counted is missing")
@@ -66,6 +109,19 @@ pub fn Trail.move_selection(edit self, by: Int) {
 
 // Does nothing if the term is finished, or if the next one would be too large.
 pub fn Trail.take_step(edit self) {
+  spec before = old @now
+  claim if before.next_step() is some(next) and size_of(next.after) <= max_parts {
+    @extends(old self) and @now.follows(before, next)
+  } else {
+    self == old self
+  }
+
+  // A renaming leaves its redex selected. A student who follows the strategy stays on its course.
+  claim if @now.tally.renamings > before.tally.renamings { @now.selected == before.selected }
+  claim if before.is_led_by(@strategy) or @now.tally.substitutions > before.tally.substitutions {
+    @now.is_led_by(@strategy)
+  }
+
   next = @now.next_step() else return
   if part_count(next.after) is none { return }
 
@@ -81,15 +137,33 @@ pub fn Trail.take_step(edit self) {
 
 // Adds the steps of an attempt that began at the current term.
 pub fn Trail.take_run(edit self, attempt: Attempt) {
+  require attempt.start == @now.term
+  claim if attempt.tally.steps() == 0 {
+    self == old self
+  } else {
+    @extends(old self)
+      and @now.term == attempt.term
+      and @now.move == :run(attempt.strategy, attempt.outcome)
+      and @now.tally.substitutions == old @now.tally.substitutions + attempt.tally.substitutions
+      and @now.tally.renamings == old @now.tally.renamings + attempt.tally.renamings
+  }
+
   if attempt.tally.steps() == 0 { return }
   @arrive(attempt.term, :run(attempt.strategy, attempt.outcome), @now.tally.plus(attempt.tally))
 }
 
 pub fn Trail.undo(edit self) {
+  claim if (old @earlier).is_empty() { self == old self } else { (old self).extends(self) }
+
   if @earlier.pop() is some(stage) { @now = stage.value }
 }
 
-pub fn Trail.restart(edit self) { self = Trail.new(@stage(0).term, @strategy) }
+pub fn Trail.restart(edit self) {
+  claim @now.term == (old self).stage(0).term and @now.tally == Tally {} and @earlier.is_empty()
+  claim @strategy == old @strategy and @now.is_led_by(@strategy)
+
+  self = Trail.new(@stage(0).term, @strategy)
+}
 
 fn Trail.arrive(edit self, term: Term, move: Move, tally: Tally) {
   var repeats: Int? = none

@@ -9,7 +9,7 @@ import ./layout { Piece }
 import ./paint
 import ./place { Place }
 import ./preview { preview }
-import ./step { Tally, step }
+import ./step { Step, Tally }
 import ./strategy { Strategy, redex_count, redex_number }
 import ./term { max_parts, part_count }
 import ./trail { Stage }
@@ -39,8 +39,8 @@ pub fn show(edit app: App) {
 
     // A term's rows leave room for the margins and a scrollbar.
     room = Room { columns: max(columns - 3, 1), rows: max((rows - other_rows) / 2, 2) }
-    if app.trail.now.selected is some(place) {
-      next_step(app, place, room)
+    if app.trail.now.selected is some(place) and app.trail.now.next_step() is some(next) {
+      next_step(app, next, place, room)
     } else {
       result(app, room)
     }
@@ -57,9 +57,8 @@ pub fn show(edit app: App) {
 // The most that one term may take up.
 data Room { columns: Size, rows: Size }
 
-fn next_step(app: App, place: Place, room: Room) {
+fn next_step(app: App, next: Step, place: Place, room: Room) {
   now = app.trail.now
-  next = step(now.term, place)
   shown = preview(next, place)
 
   heading("Now", selection_text(now, place))

@@ -1,10 +1,10 @@
 // A strategy's attempt to finish a term. It works a little at a time, since it may never get there.
-import ./course { coming_back_never_ends, never_finishes, shape_after }
+import ./course { coming_back_never_ends, is_on_course, never_finishes, shape_after }
 import ./same { is_same }
 import ./shape { shape }
-import ./step { Tally, step }
+import ./step { Tally }
 import ./strategy { Strategy, is_finished }
-import ./term { Term, part_count }
+import ./term { Term, max_parts, part_count, size_of }
 
 pub const max_substitutions = 100_000
 
@@ -29,22 +29,38 @@ pub type Attempt {
 }
   claim if @outcome is :finished { is_finished(@term) }
   claim if @outcome is :too_large | :gave_up { not is_finished(@term) }
-  // The term is the one that this many of the strategy's substitutions lead to.
+  // The term and the counts are what a student would get by hand, and what the textbook would.
+  claim is_on_course(@strategy, @start, @term, @tally)
   claim shape_after(@strategy, shape(@start), @tally.substitutions) == shape(@term)
   // A loop is reported only if no number of substitutions would finish the term.
   claim if @outcome is :loops { never_finishes(@strategy, shape(@start)) }
+  // It stops short only at one of its limits, and never goes past its limit of substitutions.
+  claim if @outcome is :too_large {
+    @strategy.next_step(@term) is some(next) and size_of(next.after) > max_parts
+  }
+  claim if @outcome is :gave_up { @tally.substitutions >= @limit }
+  claim @tally.substitutions <= max(@limit, 0)
   claim 0 <= @landmark_substitutions <= @tally.substitutions
   claim shape_after(@strategy, shape(@start), @landmark_substitutions) == shape(@landmark)
-  claim every method { @strategy == old @strategy and @start == old @start }
+  claim every method {
+    @strategy == old @strategy and @start == old @start and @limit == old @limit
+  }
 
 pub fn Attempt.new(strategy: Strategy, start: Term, limit: Int = max_substitutions) -> Attempt {
   claim result.strategy == strategy and result.start == start and result.outcome is :running
+  claim result.limit == limit
 
   Attempt { strategy, start, term: start, limit, landmark: start }
 }
 
+spec fn Attempt.step_count(self) -> Int { @tally.substitutions + @tally.renamings }
+
 // Takes steps until the terms that it has made add up to `budget` parts, or it has an outcome.
 pub fn Attempt.advance(edit self, budget: Int) {
+  // It hands control back after a bounded number of steps, and it doesn't stall.
+  claim @step_count() - (old self).step_count() <= max(budget, 0)
+  claim if budget > 0 and @outcome is :running { @step_count() > (old self).step_count() }
+
   var spent = 0
   while @outcome is :running and spent < budget { spent += @take_step() }
 }
@@ -53,7 +69,7 @@ pub fn Attempt.advance(edit self, budget: Int) {
 fn Attempt.take_step(edit self) -> Int {
   require @outcome is :running
 
-  place = @strategy.choose(@term) else {
+  next = @strategy.next_step(@term) else {
     @outcome = :finished
     return 0
   }
@@ -63,7 +79,6 @@ fn Attempt.take_step(edit self) -> Int {
     return 0
   }
 
-  next = step(@term, place)
   parts = part_count(next.after) else {
     @outcome = :too_large
     return 0

@@ -1,7 +1,27 @@
 // Where a strategy leads from a term, if it's followed for many steps. Only claims use this module.
 import ./reduction { reduced_at }
 import ./shape { Shape }
+import ./step { Tally }
 import ./strategy { Strategy }
+import ./term { Term }
+
+// Whether taking the strategy's steps one at a time from `start` gives this very term and tally.
+pub spec fn is_on_course(strategy: Strategy, start: Term, term: Term, tally: Tally) -> Bool {
+  tally.substitutions >= 0
+    and tally.renamings >= 0
+    and progress_after(strategy, start, tally.substitutions + tally.renamings)
+      == Progress { term, substitutions: tally.substitutions }
+}
+
+spec data Progress { term: Term, substitutions: Int }
+
+spec fn progress_after(strategy: Strategy, start: Term, steps: Int) -> Progress? {
+  if steps <= 0 { return Progress { term: start, substitutions: 0 } }
+  before = try progress_after(strategy, start, steps - 1)
+  next = try strategy.next_step(before.term)
+  added = if next.action is :substitution { 1 } else { 0 }
+  Progress { term: next.after, substitutions: before.substitutions + added }
+}
 
 // The shape after that many substitutions, or none if the term is finished in fewer.
 pub spec fn shape_after(strategy: Strategy, start: Shape, substitutions: Int) -> Shape? {

@@ -1,6 +1,7 @@
 // Finds the redexes in a term, and chooses among them.
 import ./place { Place, is_inside, is_left_of, part_of }
 import ./shape { Shape, bind, shape }
+import ./step { Step, step }
 import ./term { Term }
 
 // Of the redexes that are inside no other, or that hold no other, each takes the leftmost. Both
@@ -68,6 +69,8 @@ pub fn Strategy.choose(self, term: Term) -> Place? {
     :innermost => innermost(term)
   }
 }
+
+pub fn Strategy.next_step(self, term: Term) -> Step? { step(term, try @choose(term)) }
 
 fn outermost(term: Term) -> Place? {
   claim if result is some(place) { is_redex_at(term, place) } else { not has_redex(term) }

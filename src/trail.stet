@@ -1,5 +1,6 @@
 // The steps that the student has taken from a term, and the redex that she has selected next.
 import ./attempt { Attempt, Outcome }
+import ./course { is_on_course }
 import ./place { Place }
 import ./same { is_same }
 import ./shape { shape }
@@ -61,6 +62,7 @@ pub type Trail {
 pub fn Trail.new(start: Term, strategy: Strategy) -> Trail {
   claim result.now.term == start and result.now.tally == Tally {} and result.earlier.is_empty()
   claim result.strategy == strategy and result.now.is_led_by(strategy)
+  claim is_on_course(strategy, start, result.now.term, result.now.tally)
 
   selected = strategy.choose(start)
   Trail {
@@ -120,6 +122,12 @@ pub fn Trail.take_step(edit self) {
   claim if @now.tally.renamings > before.tally.renamings { @now.selected == before.selected }
   claim if before.is_led_by(@strategy) or @now.tally.substitutions > before.tally.substitutions {
     @now.is_led_by(@strategy)
+  }
+
+  claim every start: Term {
+    if before.is_led_by(@strategy) and is_on_course(@strategy, start, before.term, before.tally) {
+      is_on_course(@strategy, start, @now.term, @now.tally)
+    }
   }
 
   next = @now.next_step() else return

@@ -2,6 +2,7 @@
 import ./library { Library }
 import ./numeral { number_of }
 import ./same { is_same }
+import ./shape { shape }
 import ./term { Term, part_count }
 
 // Every label that fits the term, such as "0" and "false". Bound names make no difference.
@@ -14,6 +15,10 @@ pub fn labels(term: Term, library: Library) -> List<Text> {
 }
 
 fn names_of(term: Term, library: Library) -> List<Text> {
+  claim every name in result {
+    library.definitions.get(name) is some(definition) and shape(definition.term) == shape(term)
+  }
+
   // Comparing the sizes first keeps this quick when there are many large definitions.
   parts = part_count(term)
   library.definitions.filter_map(

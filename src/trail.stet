@@ -47,6 +47,10 @@ spec fn Stage.follows(self, before: Stage, taken: Step) -> Bool {
   }
 }
 
+spec fn Stage.comes_back_to(self, earlier: Stage) -> Bool {
+  earlier.tally.substitutions < @tally.substitutions and shape(earlier.term) == shape(@term)
+}
+
 // Whether the strategy's pick is selected.
 spec fn Stage.is_led_by(self, strategy: Strategy) -> Bool {
   @selected == strategy.pick(shape(@term))
@@ -91,6 +95,18 @@ spec fn Trail.extends(self, before: Trail) -> Bool {
   @strategy == before.strategy and @earlier == before.earlier + [Frozen.of(before.now)]
 }
 
+// Whether the current stage is said to repeat an earlier one just when it does, by that one's
+// number.
+spec fn Trail.tells_of_repeats(self) -> Bool {
+  if @now.repeats is some(number) {
+    any stage in @earlier {
+      @now.comes_back_to(stage) and stage.tally.substitutions + stage.tally.renamings == number
+    }
+  } else {
+    every stage in @earlier { not @now.comes_back_to(stage) }
+  }
+}
+
 pub fn Trail.follow(edit self, strategy: Strategy) {
   claim @strategy == strategy and @now.is_led_by(strategy)
   claim @has_the_steps_of(old self)
@@ -117,6 +133,9 @@ pub fn Trail.take_step(edit self) {
   } else {
     self == old self
   }
+
+  claim if @now.tally.substitutions > before.tally.substitutions { @tells_of_repeats() }
+  claim if @now.tally.renamings > before.tally.renamings { @now.repeats is none }
 
   // A renaming leaves its redex selected. A student who follows the strategy stays on its course.
   claim if @now.tally.renamings > before.tally.renamings { @now.selected == before.selected }
@@ -150,6 +169,7 @@ pub fn Trail.take_run(edit self, attempt: Attempt) {
     self == old self
   } else {
     @extends(old self)
+      and @tells_of_repeats()
       and @now.term == attempt.term
       and @now.move == :run(attempt.strategy, attempt.outcome)
       and @now.tally.substitutions == old @now.tally.substitutions + attempt.tally.substitutions
@@ -174,6 +194,9 @@ pub fn Trail.restart(edit self) {
 }
 
 fn Trail.arrive(edit self, term: Term, move: Move, tally: Tally) {
+  claim @extends(old self) and @now.term == term and @now.move == move and @now.tally == tally
+  claim @now.is_led_by(@strategy) and @tells_of_repeats()
+
   var repeats: Int? = none
   for index in 0..@stage_count() {
     stage = @stage(index)

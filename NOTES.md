@@ -17,7 +17,7 @@
 - Parentheses and λs can be written about 4,000 deep. Deeper text is refused with a message.
 - A definition can use only its own parameters, numbers and earlier definitions. One with a free variable is refused, since a λ could capture that variable where the name is used. A parameter hides a definition of the same name.
 - Defining a name again, even a standard one, changes only what's read after that.
-- There are 12 colors. A binder keeps its color when it's copied or renamed, unless it ends up inside another λ of that color. λs that are inside one another never share a color, unless more than 12 are.
+- There are 12 colors. A binder has a color of its own, which it keeps when it's copied or renamed. It borrows a spare one only while it's inside another λ of that color. λs that are inside one another never share a color, unless more than 12 are.
 - A strategy is said never to finish only when it has come back to the same term. One that stops at a limit is reported as such, since it might have finished later.
 - The strategies are compared from the start of the term, by substitutions. Renamings are counted apart, and don't decide which is better.
 - A run to the end is one line in the list of steps, and one undo takes all of it back.

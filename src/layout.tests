@@ -1,7 +1,8 @@
 import ./model { nameless }
-import ./samples { Sketch, parse_term, read_with }
+import ./samples { Letter, Sketch, parse_term, read_with }
 import ./step { step }
-import ./strategy { Strategy }
+import ./strategy { Strategy, numbered_redex, redex_count }
+import ./tokens { tokens }
 
 // The term that `text` reads as, and those that follow it for up to `count` steps.
 fn written_steps(text: Str, count: Int) -> List<List<Piece>> {
@@ -110,4 +111,57 @@ test "the first pieces are those of the whole" (sketch: Sketch, count: u8) {
   notation = Notation.new(sketch.term(), Library.new())
   expect notation.first_pieces(sketch.term(), count)
     == notation.pieces(sketch.term()).first_items(count)
+}
+
+fn serials(term: Term) -> List<Int> {
+  match term {
+    :variable(_) => []
+    :function(binder, body) => [binder.serial] + serials(body)
+    :call(left, right) => serials(left) + serials(right)
+  }
+}
+
+fn check_colors(notation: Notation, term: Term) {
+  (pieces, all, binders) = (notation.pieces(term), tokens(term), serials(term))
+  expect pieces.map(piece => piece.text) == all.map(token => token.text)
+
+  var inks = Map<Text, Ink>()
+  for index, token in all {
+    ink = pieces[index].ink
+    match token.role {
+      :punctuation => expect ink == :plain
+      :variable(none) => expect ink == :free
+      :variable(some(path)) => expect ink == inks[path]
+      :binder(_) => {
+        own = Ink.bound(notation.colors[binders[inks.size]])
+        around = inks.filter_map((path, outer) => if token.is_in(path) { outer } else { none })
+        expect ink is :bound(_) and (ink == own or around.has(own))
+        expect not around.has(ink) or around.size >= color_count
+        inks[token.path] = ink
+      }
+    }
+  }
+}
+
+type Nesting = Int where 0 <= it <= 15
+
+test "a variable has its binder's color at any depth, and a binder gives up its own only if it must" (
+  sketch: Sketch,
+  nesting: Nesting,
+  picks: List<u8>,
+) {
+  var nested = copy sketch
+  for level in 0..nesting {
+    nested = :function(Letter.all[level % 3], :call(:variable(:x), nested))
+  }
+
+  var current = nested.term()
+  notation = Notation.new(current, Library.new(), uses_names: false)
+  check_colors(notation, current)
+  for pick in picks.first_items(4) {
+    if redex_count(current) == 0 { return }
+    place = numbered_redex(current, pick % redex_count(current)) else panic("it was counted")
+    current = step(current, place).after
+    check_colors(notation, current)
+  }
 }

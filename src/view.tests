@@ -2,6 +2,9 @@
 import ./attempt { Attempt }
 import ./library { Library }
 import ./model { nameless, successors }
+import ./samples { Sketch, read_with, written }
+import ./term { Term }
+import ./tokens { expected_signs, tokens }
 import ./trail { Trail }
 
 const left = "\x1b[D"
@@ -458,4 +461,147 @@ test "the arrows scroll a tall term both ways, whether or not it's finished" {
   expect screen.terms() != terms
   screen.check_key(:up)
   expect screen.terms() == terms
+}
+
+// A character of a term on the screen, and the sign below it.
+data Glyph { char: Char, color: tui.Color, sign: Char }
+
+// A term as it's read off the screen. The glyphs leave out its spaces.
+data Reading { text: Text, glyphs: List<Glyph> }
+
+fn is_signs(line: Str) -> Bool {
+  not line.is_blank() and line.chars.all(c => " ─▲═×!+".contains("{c}"))
+}
+
+// Reads the term under Now or Next, which has to fit on the screen.
+fn Screen.read(edit self, heading: Str) -> Reading {
+  rows = @frame().runs()
+  lines = rows.map(row => row.map(run => run.text).join(""))
+  top = lines.find_where(line => line.starts_with("━━ {heading} ")) else panic("no {heading}")
+  var reading = Reading { text: "", glyphs: [] }
+  first = top + if heading == "Next" { 2 } else { 1 }  // Next begins with its explanation.
+  for index in first..lines.size {
+    line = lines[index]
+    if ["━━", " = ", " This is", " Finished:"].any(start => line.starts_with(start)) { break }
+    if is_signs(line) { continue }
+
+    reading.text.add(line)
+    signs = if is_signs(lines[index + 1]) { lines[index + 1].char_list() } else { [] }
+    cells = rows[index].flat_map(run => run.text.char_list().map(char => (char, run.style.color)))
+    for column, (char, color) in cells {
+      if char != ' ' {
+        reading.glyphs.push(Glyph { char, color, sign: signs.get(column) else ' ' })
+      }
+    }
+  }
+
+  reading
+}
+
+fn Screen.term_of(self, text: Str) -> Term { read_with(@app.library, text) }
+
+// Checks the signs and the colors of a term that's spelled out in full.
+fn Reading.check(self, term: Term, signs: [Text]) {
+  var column = 0, colors = Map<Text, tui.Color>()
+  for index, token in tokens(term) {
+    if token.role is :binder(_) {
+      colors[token.path] = @glyphs[column].color
+      expect @glyphs[column].color != :usual
+    }
+
+    color: tui.Color = match token.role {
+      :binder(_) => colors[token.path]
+      :variable(some(path)) => colors[path]
+      else => :usual
+    }
+
+    for char in token.text.trim().chars {
+      expect @glyphs[column] == Glyph { char, color, sign: signs[index].char_list()[0] }
+      column += 1
+    }
+  }
+
+  expect column == @glyphs.size
+}
+
+// Presses Enter, and checks that it takes the step that the screen showed.
+fn Screen.check_step(edit self) {
+  (before, now, next) = (@press(""), @read("Now"), @read("Next"))
+  (from, to) = (@term_of(now.text), @term_of(next.text))
+  place = @app.trail.now.selected else panic("nothing is selected")
+  expect written(from) == written(@app.trail.now.term)
+
+  // The heading says which of the model's reductions it is.
+  all = successors(nameless(from))
+  number = numbers(1, all.size).find_where(n => before.contains("reduction {n} of {all.size},"))
+  expect before.contains("Now · the only reduction") == (all.size == 1)
+  expect (number is none) == (all.size == 1)
+  is_renaming = before.contains("Next · renaming")
+  expect nameless(to) == if is_renaming { nameless(from) } else { all[number else 0] }
+
+  after = @press("\r")
+  arrived = @read("Now")
+  expect written(@term_of(arrived.text)) == written(to)
+  is_finished = successors(nameless(to)).is_empty()
+  expect after.contains("Finished:") == is_finished
+    and after.contains("Now · finished") == is_finished
+
+  // Steps has it too, unless its line is cut short.
+  words = @section("Steps", "Strategies").last_where(line => not line.is_blank())?.words().list()
+    else panic("no step is in view")
+  expect words[1] == if is_renaming { "rename" } else { "substitute" }
+  listed = words[if is_renaming { 3 } else { 2 }..].join(" ")
+  if not listed.contains("…") { expect written(@term_of(listed)) == written(to) }
+
+  if not @app.notation.uses_names {
+    signs = expected_signs(from, place, to)
+    now.check(from, signs.before)
+    next.check(to, signs.after)
+    expect arrived.glyphs.map(glyph => glyph.color) == next.glyphs.map(glyph => glyph.color)
+  }
+}
+
+// Whether the terms under Now and Next are sure to fit on a large screen, with nothing to scroll.
+fn Screen.has_small_step(self) -> Bool {
+  next = @app.trail.now.next_step() else return false
+  [@app.trail.now.term, next.after].all(term => part_count(term) is some(count) and count <= 200)
+}
+
+const large = (140, 70)
+
+table Choice | typed: Str {
+  same       | ""
+  left       | left
+  right      | right
+  outermost  | "o"
+  innermost  | "i"
+  names      | "n"
+  undo       | "u"
+}
+
+test "the term under Next becomes the term under Now, in its colors and with its marks" (
+  body: Sketch,
+  argument: Sketch,
+  spells_out: Bool,
+  choices: List<Choice>,
+) {
+  text = written(Sketch.redex(:x, body, argument).term())
+  var screen = Screen.new("{text} (K y 2)", large)
+  if spells_out { _ = screen.press("n") }
+  for choice in [Choice.same] + choices.first_items(5) {
+    _ = screen.press(choice.typed)
+    if not screen.has_small_step() { return }
+    screen.check_step()
+  }
+}
+
+test "it does on the way through the standard terms" {
+  keys = each("", "n", "in")
+  for exercise in Library.standard().exercises {
+    var screen = Screen.new(exercise.source.text, large)
+    _ = screen.press(keys)
+    for _ in 0..8 {
+      if screen.has_small_step() { screen.check_step() }
+    }
+  }
 }

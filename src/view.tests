@@ -605,3 +605,66 @@ test "it does on the way through the standard terms" {
     }
   }
 }
+
+// The words of a row under Strategies, after its title.
+fn Screen.counts(edit self, title: Str) -> Text {
+  table = @press("").cut_text(" Strategies · ").1 else panic("no Strategies")
+  row = table.lines()[1..].first_where(line => line.contains(title)) else panic("no {title}")
+  (row.cut_text(title).1 else panic("the row has its title")).words().list().join(" ")
+}
+
+test "a strategy's row is what I get with Enter or with f, whatever I did before restarting" (
+  body: Sketch,
+  argument: Sketch,
+  strategy: Strategy,
+  detour: List<Choice>,
+) {
+  var screen = Screen.new(written(Sketch.redex(:x, body, argument).term()))
+  if not screen.has_small_step() { return }
+  for choice in detour.first_items(2) { _ = screen.press("{choice.typed}\r") }
+  _ = screen.press(if strategy is :outermost { "or" } else { "ir" })
+
+  var substitutions = 0, renamings = 0
+  while not screen.press("").contains("Finished:") {
+    if substitutions == 12 or not screen.has_small_step() { return }
+    if screen.press("").contains("Next · renaming") { renamings += 1 } else { substitutions += 1 }
+    _ = screen.press("\r")
+  }
+
+  by_hand = "{substitutions.with_noun("substitution", "substitutions")} "
+    + "{renamings.with_noun("renaming", "renamings")} finished"
+  expect screen.counts("your steps") == by_hand
+  screen.tick()
+  expect screen.counts(strategy.title) == by_hand
+  _ = screen.press("rf")
+  expect screen.counts("your steps") == by_hand
+}
+
+test "a term that outgrows the limit is reported as such, and never as finished" {
+  var screen = Screen.new("(λx. x x x) (λx. x x x 1000)")
+  _ = screen.press("f")
+  shown = screen.settle()
+  expect shown.contains("Stopped: outermost-first grew past 20,000 parts.")
+  expect shown.contains("Strategies · neither finished") and not shown.contains("Finished")
+  for strategy in Strategy.all {
+    expect screen.counts(strategy.title).ends_with("grew past 20,000 parts")
+  }
+
+  expect screen.counts("your steps").ends_with("so far")
+}
+
+test "no key but Esc touches my work during a run" {
+  var screen = Screen.new("Y g")
+  _ = screen.press("\r\rf")
+  trail = copy screen.app.trail
+  for key in HelpKey.all {
+    expect screen.press(key.typed).contains("substitutions so far")
+    expect screen.app.trail == trail and screen.app.dialog is none
+  }
+}
+
+test "Backspace undoes, as u does" {
+  var screen = Screen.new("plus 2 3")
+  shown = screen.press("\r")
+  expect screen.press("\r\x7f") == shown
+}

@@ -1,7 +1,8 @@
 #!/usr/bin/env python3
 """Steps through the largest terms and files in the built program, PROGRAM, on a pseudo-terminal.
 
-Each must be drawn, take keys while the strategies are counted, and end without a panic.
+Each must be drawn, take keys while the strategies are counted, and end without a panic. A run
+that needs more substitutions than the limit must give up, and say so.
 """
 import fcntl
 import os
@@ -31,9 +32,9 @@ FILES = {
 }
 
 
-def read_until(terminal, wanted):
+def read_until(terminal, wanted, seconds=30):
     """Returns the output up to `wanted`, or up to the end if that's None."""
-    output, deadline = b"", time.monotonic() + 30
+    output, deadline = b"", time.monotonic() + seconds
     while wanted is None or wanted not in output:
         assert time.monotonic() < deadline, f"timed out waiting for {wanted}"
         if select.select([terminal], [], [], 1)[0]:
@@ -48,8 +49,8 @@ def read_until(terminal, wanted):
     return output
 
 
-for title, text in FILES.items():
-    print(title, flush=True)
+def start(text):
+    """Starts the program on a file that holds `text`."""
     with open("terms.lam", "w", encoding="utf-8") as file:
         file.write(text)
 
@@ -57,10 +58,10 @@ for title, text in FILES.items():
     if child == 0:
         fcntl.ioctl(0, termios.TIOCSWINSZ, struct.pack("HHHH", 50, 160, 0, 0))
         os.execve(os.environ["PROGRAM"], ["lambda", "terms.lam"], {"TERM": "xterm-256color"})
+    return child, terminal
 
-    output = read_until(terminal, b"Strategies")
-    time.sleep(0.2)  # This gives the strategies a turn.
-    os.write(terminal, b"\r\r\x1b[D\rin\r\x1b[5~\x1b[6~uq")
+
+def expect_clean_end(child, terminal, output):
     output += read_until(terminal, None)
     os.close(terminal)
 
@@ -68,3 +69,22 @@ for title, text in FILES.items():
     _, report, details = output.partition(b"task stopped")
     assert not report, details[:1000].decode(errors="replace")
     assert os.waitpid(child, 0)[1] == 0
+
+
+for title, text in FILES.items():
+    print(title, flush=True)
+    child, terminal = start(text)
+    output = read_until(terminal, b"Strategies")
+    time.sleep(0.2)  # This gives the strategies a turn.
+    os.write(terminal, b"\r\r\x1b[D\rin\r\x1b[5~\x1b[6~uq")
+    expect_clean_end(child, terminal, output)
+
+# Outermost-first would take over 250,000 substitutions here, with no loop and no large term.
+print("the longest run", flush=True)
+child, terminal = start("17 2 I a")
+output = read_until(terminal, b"Strategies")
+os.write(terminal, b"f")
+output += read_until(terminal, b"Stopped: outermost-first gave up at 100,000.", seconds=120)
+assert b"Finished" not in output
+os.write(terminal, b"q")
+expect_clean_end(child, terminal, output)

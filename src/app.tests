@@ -144,7 +144,8 @@ test "names and numbers read back as the term, whatever is defined, hidden or de
 test "they do when a step carries a definition under a λ of its name, or a renaming makes one" {
   (hidden, given, again) = (each(Name.all), each(Name.all), each(Name.all))
   var desk = Desk.new()
-  body = Phrase.function(hidden, :call(:name(:z), :call(:name(:y1), :name(hidden))))
+  var body = Phrase.call(:name(:z), :call(:name(:y1), :name(hidden)))
+  for _ in 0..each(1, 2) { body = :function(hidden, body) }
   desk.open(:redex(:z, body, :call(:name(given), :name(:x))))
   for _ in 0..4 { desk.app.trail.take_step() }
   desk.expect_every_stage_reads_back()

@@ -33,3 +33,11 @@ test "the standard terms show what their notes say" {
   expect standard_comparison(each("A name has", "A clash")).attempts
     .all(attempt => attempt.tally.renamings > 0)
 }
+
+test "renamings don't decide which is better, or by how much" {
+  expect verdict_on("(λx. f x x) (K y)") == "innermost-first saves 1 substitution"
+
+  // Innermost-first takes two steps more here, since it renames three λs that are thrown away.
+  expect verdict_on("(λx. f x x x) (I a) ((λx. b) ((λx p q r. x) (p q r)))")
+    == "innermost-first saves 1 substitution"
+}

@@ -135,7 +135,7 @@ fn check_colors(notation: Notation, term: Term) {
       :binder(_) => {
         own = Ink.bound(notation.colors[binders[inks.size]])
         around = inks.filter_map((path, outer) => if token.is_in(path) { outer } else { none })
-        expect ink is :bound(_) and (ink == own or around.has(own))
+        expect ink is :bound(_) and (ink == own or (around.has(own) and not around.has(ink)))
         expect not around.has(ink) or around.size >= color_count
         inks[token.path] = ink
       }

@@ -536,6 +536,15 @@ fn Screen.check_step(edit self) {
   number = numbers(1, all.size).find_where(n => before.contains("reduction {n} of {all.size},"))
   expect before.contains("Now · the only reduction") == (all.size == 1)
   expect (number is none) == (all.size == 1)
+  choosers = Strategy.all.filter(strategy => strategy.choose(from) == place)
+  if all.size > 1 {
+    expect before.contains(", your own pick") == choosers.is_empty()
+    expect before.contains(", both strategies' pick") == (choosers.size == 2)
+    for strategy in Strategy.all {
+      expect before.contains(", {strategy.title}'s pick") == (choosers == [strategy])
+    }
+  }
+
   is_renaming = before.contains("Next · renaming")
   expect nameless(to) == if is_renaming { nameless(from) } else { all[number else 0] }
 
@@ -545,6 +554,18 @@ fn Screen.check_step(edit self) {
   is_finished = successors(nameless(to)).is_empty()
   expect after.contains("Finished:") == is_finished
     and after.contains("Now · finished") == is_finished
+
+  known = labels(to, @app.library)
+  expect if known.is_empty() {
+    not after.contains("\n = ")
+  } else {
+    after.contains("\n = {known.join(" = ")}\n")
+  }
+
+  expect match @app.trail.now.repeats {
+    some(earlier) => after.contains("This is the same term as at step {earlier}.")
+    none => not after.contains("This is the same term")
+  }
 
   // Steps has it too, unless its line is cut short.
   words = @section("Steps", "Strategies").last_where(line => not line.is_blank())?.words().list()
@@ -595,10 +616,11 @@ test "the term under Next becomes the term under Now, in its colors and with its
   }
 }
 
-test "it does on the way through the standard terms" {
-  keys = each("", "n", "in")
-  for exercise in Library.standard().exercises {
-    var screen = Screen.new(exercise.source.text, large)
+test "it does on the way through the standard terms, nested clashes and a late loop" {
+  keys = each("", "n", "in", right)
+  standard = Library.standard().exercises.map(exercise => exercise.source.text)
+  for text in standard + ["λy. (λx y z. x (λy. x y) z) (y z)", "K omega y"] {
+    var screen = Screen.new(text, large)
     _ = screen.press(keys)
     for _ in 0..8 {
       if screen.has_small_step() { screen.check_step() }

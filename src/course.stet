@@ -53,6 +53,7 @@ proof fn it_goes_round(strategy: Strategy, start: Shape, first: Int, again: Int,
   claim shape_after(strategy, start, count) is not none
   decreases max(count, 0)
 
+  // A count is either on the first way round, or gives what it would one round earlier.
   if count <= again {
     it_passes_every_count(strategy, start, count, again)
   } else {

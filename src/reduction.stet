@@ -47,7 +47,6 @@ pub proof fn plugging_reduces(before: Term, after: Term, place: Place) {
   match (before, after, place) {
     (:call(:function(parameter, body), argument), _, :here) => {
       a_term_points_nowhere(body)
-      a_term_points_nowhere(argument)
       opening_plugs(shape(body), parameter.name, shape(argument), 0)
     }
     (:function(binder, body), :function(_, new_body), :body(rest)) => {

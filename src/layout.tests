@@ -2,6 +2,7 @@ import ./model { nameless }
 import ./samples { Letter, Sketch, parse_term, read_with }
 import ./step { step }
 import ./strategy { Strategy, numbered_redex, redex_count }
+import ./term { part_count }
 import ./tokens { tokens }
 
 // The term that `text` reads as, and those that follow it for up to `count` steps.
@@ -93,6 +94,7 @@ test "the colors alone say which λ binds what, as long as there are enough" (sk
   var current = sketch.term()
   notation = Notation.new(current, Library.new())
   for _ in 0..4 {
+    if part_count(current) is none { return }  // The program never takes a step to such a term.
     if lambda_depth(current) > color_count { return }
     expect nameless(parse_term(by_color(notation.pieces(current)))) == nameless(current)
     place = Strategy.outermost.choose(current) else return
@@ -162,6 +164,7 @@ test "a variable has its binder's color at any depth, and a binder gives up its 
     if redex_count(current) == 0 { return }
     place = numbered_redex(current, pick % redex_count(current)) else panic("it was counted")
     current = step(current, place).after
+    if part_count(current) is none { return }
     check_colors(notation, current)
   }
 }

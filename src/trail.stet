@@ -187,7 +187,8 @@ pub fn Trail.undo(edit self) {
 }
 
 pub fn Trail.restart(edit self) {
-  claim @now.term == (old self).stage(0).term and @now.tally == Tally {} and @earlier.is_empty()
+  claim @now.term == if (old @earlier).is_empty() { old @now.term } else { (old @earlier)[0].term }
+  claim @now.tally == Tally {} and @earlier.is_empty()
   claim @strategy == old @strategy and @now.is_led_by(@strategy)
 
   self = Trail.new(@stage(0).term, @strategy)

@@ -46,23 +46,46 @@ twice (\y. x) z
 ```
 
 ## What's proved
-These hold for every term. The proofs compare it with its *shape*, in which bound variables have no names (src/shape.stet).
-- A substitution never captures a free variable. It gives the body with the argument in place of the parameter, and changes nothing else in the term.
-- A step is a renaming exactly when a λ would capture a free variable of the argument. It leaves the term the same term, with one clash fewer, so the substitution always gets its turn.
+These hold for every term, in any call that returns. Many of the proofs compare a term with its *shape*, in which bound variables have no names (src/shape.stet).
+
+**One step**
+- A substitution never captures a free variable. It gives the body with the argument in place of the parameter, renames nothing, and changes nothing else in the term. The whole term is reduced as it would be with de Bruijn's indexes.
+- A step is a renaming exactly when a λ would capture a free variable of the argument. It changes one such λ and its variables, to a name that was nowhere in the term, and it reports that λ and both names. It leaves the term the same term, with one clash fewer, so the substitution always gets its turn.
 - Two terms count as the same exactly when they differ only in their bound names.
+
+**The student's steps**
 - The student's term, or a strategy's, counts as finished only when no reduction remains anywhere inside it. Until then, the student always has a real reduction selected.
+- Taking a step gives the term of the selected reduction's next step, lists it as that kind of step, and counts it once. It does nothing only if the term is finished, or the next would pass the size limit. Drawing that step under Next is only tested.
+- Picking a reduction or a strategy changes no term and no count. An undo brings back the term, the selection and the counts from before, and a restart the first term.
+- After a substitution or a run, the term is noted as a repeat exactly when it's the same term as one from fewer substitutions, and with such a step's number.
+
+**The strategies**
+- Outermost-first picks the leftmost reduction that's inside no other, and innermost-first the leftmost that has no other inside it.
+- A strategy's term and both of its counts are what the student gets by taking its picks one at a time from the same term.
+- If a strategy reports a loop, no number of its substitutions would finish the term. That a loop does get noticed is only tested.
+- Otherwise it stops short only at its limit of substitutions, or if the next term would pass the size limit. Each turn that it gets takes a bounded number of steps. That each step ends, and soon, is only tested.
+
+**Labels**
+- A term is recognized as a number exactly when it's that Church numeral, and a definition's name is found for it only if it's that definition's term. That every such name is found, the labels of pairs, and putting the labels together are only tested.
+
+## What's checked at run time
+- A run's steps are added only to the term that it began from.
+- A step is only taken where there's a reduction.
 
 ## What's only tested
-- The order in which each strategy picks, its step count, and that a reported loop is one. These are compared with a separate model that uses de Bruijn's indexes.
-- Reading terms and files, the labels, and everything that's drawn: colors, marks, names, explanations and the word "Finished".
-- That each key does what the help says, that every step can be scrolled into view, and that scrolling leaves your term, selection and counts alone.
-- The limits in NOTES.md, and that the largest terms neither hang the program nor crash it.
+The proofs stop at the terms and the counts. Nothing is proved of how text becomes a term, what's drawn, or which key calls what.
+- Reading terms and files, and that a definition has no free variable that a λ could capture. Generated sessions define names, hide them and define them again, and every term that's written out has to read back as itself.
+- The marks, the number of copies, the explanations, the colors and the labels. These are compared with separate models, on every small term or on generated ones.
+- That the screen says what was worked out. Tests read Now, Next, Steps and the strategies' rows off it, and check that the term under Next becomes the term under Now, and when it says "Finished". Which strategy is called better is checked on examples.
+- That each key does what the help says, which reduction ← and → move to, that every step can be scrolled into view, and that scrolling leaves your term, selection and counts alone.
+- The values of the limits in NOTES.md, and that the largest terms and the longest run neither hang the program nor crash it.
 
 ## The code
 | In src/ | What it has |
 |-|-|
 | term, place, names, shape, same | Terms, their parts, and when two are the same |
 | substitute, step, strategy | One step, and where to take it |
+| reduction, course | For proofs alone: what one substitution, or many, should give |
 | attempt, comparison, trail | A strategy's steps, both side by side, and the student's |
 | parse, numeral, library, familiar | Definitions, numbers and labels |
 | marks, preview, layout, paint | Explaining a step, and writing a term out |

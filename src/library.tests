@@ -38,3 +38,13 @@ test "the standard library loads" { expect Library.standard().exercises.size == 
 test "any file is read or refused" (text: Text) {
   _ = loaded(text) catch _ { return }
 }
+
+test "a file keeps its terms if all of it is indented, or its lines end in CR" {
+  library = loaded(each("  id = λx. x\n  1 2\n  3\n", "# Mine\rid = λx. x\r1 2\r3\r"))
+  expect library.sources.get("id")?.text == "id = λx. x"
+  expect library.exercises.map(exercise => exercise.source.text) == ["1 2", "3"]
+}
+
+test "an indented line can begin with a definition's =" {
+  expect loaded("id\n  = λx. x").sources.get("id")?.text == "id = λx. x"
+}

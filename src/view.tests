@@ -690,3 +690,19 @@ test "Backspace undoes, as u does" {
   shown = screen.press("\r")
   expect screen.press("\r\x7f") == shown
 }
+
+fn pasted(text: Str) -> Text { "\x1b[200~{text}\x1b[201~" }
+
+test "lines that are pasted together aren't run into one entry" {
+  var screen = Screen.new("x")
+  first = each("twice = λf x. f (f x)", "times 1 2")
+  shown = screen.press("t{pasted("{first}\nplus 2 3\n")}\r")
+  expect shown.contains("Line 2, column 1: give one term or definition at a time")
+  expect not screen.app.library.definitions.has("twice") and screen.app.source.text == "x"
+}
+
+test "a pasted entry can go on over indented lines, and a mistake is reported at its line" {
+  var screen = Screen.new("x")
+  expect screen.press("t{pasted("g a\n  (b")}\r").contains("Line 2, column 5: expected a )")
+  expect screen.press(")\r").contains(" Now · finished\n g a b")
+}

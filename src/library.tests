@@ -48,3 +48,63 @@ test "a file keeps its terms if all of it is indented, or its lines end in CR" {
 test "an indented line can begin with a definition's =" {
   expect loaded("id\n  = λx. x").sources.get("id")?.text == "id = λx. x"
 }
+
+table Margin | text: Str {
+  flush      | ""
+  spaces     | "    "
+  tab        | "\t"
+}
+
+table LineEnd | text: Str {
+  lf          | "\n"
+  cr_lf       | "\r\n"
+  cr          | "\r"
+}
+
+// What stands between two words of an entry.
+table Gap | text: Str {
+  space   | " "
+  line    | "\n  "
+  tab     | "\n\t"
+  comment | " # a = b\n\n# c\n "
+}
+
+data Draft { is_definition: Bool, gaps: [Gap; 4], has_blank_line: Bool }
+
+fn Draft.words(self, index: Int) -> List<Text> {
+  ["d{index}", if @is_definition { "=" } else { "2" }, "λx.", "x", "1"]
+}
+
+fn file_of(drafts: [Draft], margin: Margin, line_end: LineEnd) -> Text {
+  var text = ""
+  for index, draft in drafts {
+    words = draft.words(index)
+    for at, gap in draft.gaps { text.add("{words[at]}{gap.text}") }
+    text.add("{words[4]}{if draft.has_blank_line { "\n\n" } else { "\n" }}")
+  }
+
+  text.lines().map(line => "{margin.text}{line}").join(line_end.text)
+}
+
+test "however entries are laid out, each is read whole and none is run into another" (
+  drafts: List<Draft>,
+  margin: Margin,
+  line_end: LineEnd,
+) {
+  var definitions = List<Text>(), terms = List<Text>()
+  for index, draft in drafts {
+    line = draft.words(index).join(" ")
+    if draft.is_definition { definitions.push(line) } else { terms.push(line) }
+  }
+
+  text = file_of(drafts, margin, line_end)
+  library = loaded(text)
+  expect library.sources.values().map(source => source.text) == definitions
+  expect library.exercises.map(exercise => exercise.source.text) == terms
+
+  // The prompt and --term read one entry as a file does, and refuse any other number.
+  var typed = Library.new(), is_refused = false
+  _ = typed.add(text) catch _ { is_refused = true }
+  expect is_refused == (drafts.size != 1)
+  expect typed == if is_refused { Library.new() } else { library }
+}

@@ -18,6 +18,7 @@
 - A term of more than 20,000 parts (variables, λs and applications) is refused, and a strategy gives up after 100,000 substitutions. The program says so each time, and never calls such a term finished.
 - Spelling out a definition isn't a step: a name is only a short way to write its term.
 - Parentheses and λs can be written about 4,000 deep. Deeper text is refused with a message.
+- A line continues an entry if it's indented further than that entry's first line, unless it begins a definition. Lines can end in LF, CR LF or CR. The prompt and `--term` read lines as a file does, and refuse more than one entry.
 - A definition can use only its own parameters, numbers and earlier definitions. One with a free variable is refused, since a λ could capture that variable where the name is used. A parameter hides a definition of the same name.
 - Defining a name again, even a standard one, changes only what's read after that.
 - A free variable stays free, and in italics, if its name is defined later. That definition isn't written by its name in such a term.

@@ -52,7 +52,8 @@ pub fn App.open(edit self, index: Size) {
 // Opens the draft if it's a term. After a definition or a mistake, the prompt stays open.
 pub fn App.submit_draft(edit self) {
   defined = @library.edit_value(library => library.add(@draft)) catch e {
-    @reply = :problem("Column {e.column}: {e.message}")
+    lead = if @draft.has('\n') { "Line {e.line}, column" } else { "Column" }
+    @reply = :problem("{lead} {e.column}: {e.message}")
     return
   }
 

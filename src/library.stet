@@ -28,9 +28,28 @@ pub fn Library.standard() -> Library {
 
 // Adds a definition and returns its name, or adds a term as the last exercise and returns none.
 pub fn Library.add(edit self, text: Str) -> Text? {
-  entry = parse_entry(text, @definitions, @next_serial)
+  match passages(text) {
+    [] => fail error_at(1, "expected a term or a definition")
+    [only] => @add_passage(only)
+    [_, second, ..] => fail error_at(
+      second.lines_above + 1,
+      "give one term or definition at a time, and indent a line to continue it",
+    )
+  }
+}
+
+// Adds each entry of a file.
+pub fn Library.load(edit self, text: Str) {
+  for passage in passages(text) { _ = @add_passage(passage) }
+}
+
+fn Library.add_passage(edit self, passage: Passage) -> Text? {
+  entry = parse_entry(passage.text, @definitions, @next_serial) catch e {
+    fail ParseError { ..e, line: passage.lines_above + e.line }
+  }
+
   @next_serial = entry.next_serial
-  source = source_of(text)
+  source = source_of(passage.text)
   if entry.name is some(name) {
     @definitions[name] = entry.parsed
     @sources[name] = source
@@ -41,10 +60,17 @@ pub fn Library.add(edit self, text: Str) -> Text? {
   entry.name
 }
 
-// Adds each entry of a file.
-pub fn Library.load(edit self, text: Str) {
-  lines = text.trim_prefix("\u{feff}").lines()
-  var first = 0
+fn error_at(line: Int, take message: Text) -> ParseError {
+  ParseError { message, offset: 0, line, column: 1 }
+}
+
+// The lines of one entry.
+data Passage { text: Text, lines_above: Int }
+
+fn passages(text: Str) -> List<Passage> {
+  whole = text.trim_prefix("\u{feff}").replace("\r\n", "\n").replace("\r", "\n")
+  lines = whole.lines()
+  var all = List<Passage>(), first = 0
   while first < lines.size {
     if code_of(lines[first]).is_empty() {
       first += 1
@@ -52,17 +78,23 @@ pub fn Library.load(edit self, text: Str) {
     }
 
     var end = first + 1
-    while end < lines.size and continues_an_entry(lines[end]) { end += 1 }
+    while end < lines.size and continues_an_entry(lines[end], lines[first]) { end += 1 }
     while code_of(lines[end - 1]).is_empty() { end -= 1 }
-    _ = @add(lines[first..end].join("\n")) catch e { fail ParseError { ..e, line: first + e.line } }
+    all.push(Passage { text: lines[first..end].join("\n"), lines_above: first })
     first = end
   }
+
+  all
 }
 
-fn continues_an_entry(line: Str) -> Bool {
+fn continues_an_entry(line: Str, first_line: Str) -> Bool {
   code = code_of(line)
-  code.is_empty() or (line[0].is_space() and not code.has('='))
+  is_further_in = not margin_of(first_line).starts_with(margin_of(line))
+  begins_a_definition = code.has('=') and not code.starts_with("=")
+  code.is_empty() or (is_further_in and not begins_a_definition)
 }
+
+fn margin_of(line: Str) -> Str { line.trim_suffix(line.trim_start()) }
 
 fn code_of(line: Str) -> Str { line.cut('#').0.trim() }
 

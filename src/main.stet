@@ -54,7 +54,8 @@ fn load(options: Options) -> App {
 
   if options.term is some(text) {
     defined = library.add(text) catch e {
-      fail Failure { message: "--term: column {e.column}: {e.message}" }
+      lead = if text.has('\n') { "line {e.line}, column" } else { "column" }
+      fail Failure { message: "--term: {lead} {e.column}: {e.message}" }
     }
 
     if defined is not none {

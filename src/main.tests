@@ -61,12 +61,14 @@ test "what can't be loaded is reported, and the screen isn't opened" {
   expect run_with(["own.lam"]) == 1
   expect run_with(["missing.lam"]) == 1
   expect run_with(["--term", "(a"]) == 1
+  expect run_with(["--term", "a\n (b"]) == 1
   expect run_with(["--term", "a = 1"]) == 1
   expect Stdout.out.is_empty()
   expect Log.lines == [
     "lambda: own.lam:2:14: y isn't a parameter or an earlier definition",
     "lambda: missing.lam: no such file or folder",
     "lambda: --term: column 3: expected a )",
+    "lambda: --term: line 2, column 4: expected a )",
     "lambda: --term: expected a term, not a definition",
   ]
 }

@@ -706,3 +706,9 @@ test "a pasted entry can go on over indented lines, and a mistake is reported at
   expect screen.press("t{pasted("g a\n  (b")}\r").contains("Line 2, column 5: expected a )")
   expect screen.press(")\r").contains(" Now · finished\n g a b")
 }
+
+test "f says so if its first step is too large, though another reduction was picked" {
+  var screen = Screen.new("(λx. x x) (I 5000)")
+  expect not screen.press(right).contains("can't be taken")
+  expect screen.press("f").contains("can't be taken: the term would have over 20,000 parts")
+}

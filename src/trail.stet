@@ -176,6 +176,11 @@ pub fn Trail.take_run(edit self, attempt: Attempt) {
       and @now.tally.renamings == old @now.tally.renamings + attempt.tally.renamings
   }
 
+  // A run that stops at the size limit leaves the student looking at the step that was refused.
+  claim if attempt.outcome is :too_large and attempt.strategy == @strategy {
+    @now.next_step() is some(next) and size_of(next.after) > max_parts
+  }
+
   if attempt.tally.steps() == 0 { return }
   @arrive(attempt.term, :run(attempt.strategy, attempt.outcome), @now.tally.plus(attempt.tally))
 }

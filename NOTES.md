@@ -25,7 +25,7 @@
 - There are 12 colors. A binder has a color of its own, which it keeps when it's copied or renamed. It borrows a spare one only while it's inside another λ of that color. λs that are inside one another never share a color, unless more than 12 are.
 - A strategy is said never to finish only when it has come back to the same term. One that stops at a limit is reported as such, since it might have finished later.
 - The strategies are compared from the start of the term, by substitutions. Renamings are counted apart, and don't decide which is better.
-- A run to the end is one line in the list of steps, and one undo takes all of it back.
+- A run to the end is one line in the list of steps, and one undo takes all of it back. It leaves the strategy's pick selected, even if it couldn't take a step.
 - PgUp and PgDn move Steps by as many lines as are showing, and stop at step 0 and at the newest step. They never move the terms under Now and Next, and ↑ and ↓ never move Steps. While a box is open, none of them moves what's behind it.
 - Taking a step, finishing, undoing, restarting or opening another term brings the newest line of Steps into view. A key that takes no step, such as Enter on a finished term, leaves Steps where it is.
 - Terms and definitions that are typed in last until the program ends. Nothing is saved.

@@ -162,11 +162,12 @@ pub fn Trail.take_step(edit self) {
   }
 }
 
-// Adds the steps of an attempt that began at the current term.
+// Adds the steps of an attempt that began at the current term, and selects the strategy's pick.
 pub fn Trail.take_run(edit self, attempt: Attempt) {
   require attempt.start == @now.term
+  claim @now.is_led_by(@strategy)
   claim if attempt.tally.steps() == 0 {
-    self == old self
+    @has_the_steps_of(old self) and @strategy == old @strategy
   } else {
     @extends(old self)
       and @tells_of_repeats()
@@ -181,7 +182,7 @@ pub fn Trail.take_run(edit self, attempt: Attempt) {
     @now.next_step() is some(next) and size_of(next.after) > max_parts
   }
 
-  if attempt.tally.steps() == 0 { return }
+  if attempt.tally.steps() == 0 { return @follow(@strategy) }
   @arrive(attempt.term, :run(attempt.strategy, attempt.outcome), @now.tally.plus(attempt.tally))
 }
 

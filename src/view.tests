@@ -712,3 +712,16 @@ test "f says so if its first step is too large, though another reduction was pic
   expect not screen.press(right).contains("can't be taken")
   expect screen.press("f").contains("can't be taken: the term would have over 20,000 parts")
 }
+
+test "a tall term doesn't cut off the remarks or the explanation" {
+  var screen = Screen.new("(λx. (λy. x x) 70) (λx. (λy. x x) 70)")
+  shown = screen.press("nf")
+  expect shown.contains("loops for ever.\n This is the same term as at step 0.")
+  expect shown.contains("So is the\n unfinished work inside it.")
+}
+
+test "a new pick is brought into view, though it's on the same row as the last" {
+  var screen = Screen.new("top (I a) (I b) {"filler ".repeat(200)}")
+  expect not screen.press(down.repeat(5)).contains("(λx.x)")
+  expect screen.press(right).contains("((λx.x) b)")
+}

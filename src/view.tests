@@ -725,3 +725,37 @@ test "a new pick is brought into view, though it's on the same row as the last" 
   expect not screen.press(down.repeat(5)).contains("(λx.x)")
   expect screen.press(right).contains("((λx.x) b)")
 }
+
+// The explanation and the remarks are whole, and both terms show where their marks begin.
+fn Screen.expect_step_in_view(edit self) {
+  now = copy @app.trail.now
+  (some(place), some(next)) = (now.selected, now.next_step()) else return
+  shown = @terms().join(" ").words().list().join(" ")
+  expect shown.contains(preview(next, place).explanation)
+  expect labels(now.term, @app.library).all(label => shown.contains("= {label}"))
+  expect shown.contains("Stopped:") == (now.move is :run(_, _))
+  expect shown.contains("This is the same term") == (now.repeats is not none)
+  for section in [@section("Now", "Next"), @section("Next", "Steps")] {
+    expect section.any(line => is_signs(line.replace("┃", "")))
+  }
+}
+
+test "on any screen, a step that's newly shown is in view with all of its text" (
+  loops: Bool,
+  keys: List<HelpKey>,
+  columns: FullColumns,
+  rows: FullRows,
+) {
+  filler = "filler ".repeat(300)
+  text = "λfiller. {if loops { "Y I" } else { "filler" }} (I I) (K I) {filler}"
+  var screen = Screen.new(text, (columns, rows))
+  _ = screen.press("\r")
+  _ = screen.press("t{pasted("known = {written(screen.app.trail.now.term)}")}\r")
+  _ = screen.press(escape)
+  for key in keys.first_items(6) + [HelpKey.right, HelpKey.finish] {
+    _ = screen.press(down.repeat(3))
+    before = copy screen.app.trail.now
+    screen.check_key(key)
+    if screen.app.trail.now != before { screen.expect_step_in_view() }
+  }
+}

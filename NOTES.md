@@ -28,4 +28,5 @@
 - A run to the end is one line in the list of steps, and one undo takes all of it back. It leaves the strategy's pick selected, even if it couldn't take a step.
 - PgUp and PgDn move Steps by as many lines as are showing, and stop at step 0 and at the newest step. They never move the terms under Now and Next, and ↑ and ↓ never move Steps. While a box is open, none of them moves what's behind it.
 - Taking a step, finishing, undoing, restarting or opening another term brings the newest line of Steps into view. A key that takes no step, such as Enter on a finished term, leaves Steps where it is.
+- A tall term scrolls to its marks at each new step or pick, and gives up rows to the remarks below it. A list of names to rename that's too long for the screen is cut short with an ellipsis.
 - Terms and definitions that are typed in last until the program ends. Nothing is saved.

@@ -19,7 +19,8 @@ const faint = Style { dim: true }
 const good = Style { color: :green, bold: true }
 const warning = Style { color: :yellow, bold: true }
 
-// The rows that the two terms leave for the headings, the explanation and the steps.
+// The rows that the two terms and the remarks leave for the headings, the explanation and the
+// steps.
 const other_rows = 8
 
 // This runs again after every key or timer, so the state changes only inside a handler.
@@ -37,12 +38,15 @@ pub fn show(edit app: App) {
       wraps: false,
     )
 
+    remarks = remarks_on(app)
+
     // A term's rows leave room for the margins and a scrollbar.
-    room = Room { columns: max(columns - 3, 1), rows: max((rows - other_rows) / 2, 2) }
+    term_rows = (rows - other_rows - remarks.size) / 2
+    room = Room { columns: max(columns - 3, 1), rows: max(term_rows, 2) }
     if app.trail.now.selected is some(place) and app.trail.now.next_step() is some(next) {
-      next_step(app, next, place, room)
+      next_step(app, next, place, remarks, room)
     } else {
-      result(app, room)
+      result(app, remarks, room)
     }
 
     step_list(app, columns)
@@ -57,13 +61,13 @@ pub fn show(edit app: App) {
 // The most that one term may take up.
 data Room { columns: Size, rows: Size }
 
-fn next_step(app: App, next: Step, place: Place, room: Room) {
+fn next_step(app: App, next: Step, place: Place, remarks: [Run], room: Room) {
   now = app.trail.now
   shown = preview(next, place)
 
   heading("Now", selection_text(now, place))
   term_box("now", app, app.notation.pieces(now.term, shown.before), room)
-  remarks(app)
+  remark_rows(remarks)
   heading("Next", if next.action is :substitution { "substitution" } else { "renaming" })
   indented(() => ui.text(shown.explanation))
   if part_count(next.after) is none {
@@ -74,14 +78,14 @@ fn next_step(app: App, next: Step, place: Place, room: Room) {
   }
 }
 
-fn result(app: App, room: Room) {
+fn result(app: App, remarks: [Run], room: Room) {
   heading("Now", "finished")
   term_box("now", app, app.notation.pieces(app.trail.now.term), Room {
     ..room,
     rows: 2 * room.rows,
   })
 
-  remarks(app)
+  remark_rows(remarks)
   indented(() => ui.text("Finished: no reduction remains anywhere inside it.", style: good))
 }
 
@@ -99,18 +103,28 @@ fn selection_text(now: Stage, place: Place) -> Text {
   "reduction {redex_number(now.term, place) + 1} of {count}, {chooser}"
 }
 
-fn remarks(app: App) {
+// What's said below the term under Now, a row for each.
+fn remarks_on(app: App) -> List<Run> {
+  var remarks = List<Run>()
   known = labels(app.trail.now.term, app.library)
-  indented(() => {
-    if not known.is_empty() { ui.label("= {known.join(" = ")}", style: good) }
-    if app.trail.now.move is :run(strategy, outcome) and outcome is not :finished | :running {
-      ui.label("Stopped: {strategy.title} {outcome_text(outcome)}.", style: warning)
-    }
+  if not known.is_empty() {
+    remarks.push(Run { text: "= {known.join(" = ")}", style: good })
+  }
 
-    if app.trail.now.repeats is some(number) {
-      ui.label("This is the same term as at step {number}.", style: warning)
-    }
-  })
+  if app.trail.now.move is :run(strategy, outcome) and outcome is not :finished | :running {
+    text = "Stopped: {strategy.title} {outcome_text(outcome)}."
+    remarks.push(Run { text, style: warning })
+  }
+
+  if app.trail.now.repeats is some(number) {
+    remarks.push(Run { text: "This is the same term as at step {number}.", style: warning })
+  }
+
+  remarks
+}
+
+fn remark_rows(remarks: [Run]) {
+  for remark in remarks { indented(() => ui.label(remark.text, style: remark.style)) }
 }
 
 // A term that's too tall scrolls, and opens where its marks begin.
@@ -124,7 +138,10 @@ fn term_box(name: Str, app: App, pieces: [Piece], room: Room) {
 
   first_marked = if rows.find_where(row => row.is_signs) is some(signs) { signs - 1 } else { 0 }
   is_new = ui.after(name, 0s)
-  has_moved = ui.has_changed(name, "{app.source.text} {app.trail.stage_count()} {first_marked}")
+  now = app.trail.now
+  pick = if now.selected is some(place) { redex_number(now.term, place) } else { 0 }
+  showing = "{app.source.text} {app.trail.stage_count()} {pick} {first_marked}"
+  has_moved = ui.has_changed(name, showing)
   if is_new or has_moved { ui.scroll_to(name, first_marked) }
 }
 

@@ -759,3 +759,12 @@ test "on any screen, a step that's newly shown is in view with all of its text" 
     if screen.app.trail.now != before { screen.expect_step_in_view() }
   }
 }
+
+test "the title and the lists say when a name in them has been defined again" {
+  var screen = Screen.new("not true")
+  _ = screen.press("ttrue = λa b. b\r")
+  expect screen.press(escape).starts_with(" [old true] not true")
+  expect screen.press("l").contains("[old true] and true (not false)")
+  _ = screen.press(escape)
+  expect screen.press("d").contains("[old true] not = λp. p false true")
+}

@@ -768,3 +768,62 @@ test "the title and the lists say when a name in them has been defined again" {
   _ = screen.press(escape)
   expect screen.press("d").contains("[old true] not = λp. p false true")
 }
+
+// I is a standard definition, and the others are free until they're defined.
+table Word | text: Str {
+  a        | "a"
+  b        | "b"
+  identity | "I"
+}
+
+type Typing = number(Word, is_one: Bool) | alias(Word, Word) | term(hidden: Word, Word, Word)
+
+// A line that was accepted, and what each of its names meant then.
+data Typed { text: Text, meanings: Map<Text, Term> }
+
+fn Screen.typed(self, take text: Text, words: [Word]) -> Typed {
+  Typed { text, meanings: Map.of(words, word => ("{word.text}", @term_of(word.text))) }
+}
+
+fn Screen.expected_line(self, typed: Typed) -> Text {
+  var changes = List<Text>()
+  for name, meaning in typed.meanings {
+    if nameless(meaning) != nameless(@term_of(name)) {
+      changes.push("{if meaning is :variable(_) { "free" } else { "old" }} {name}")
+    }
+  }
+
+  if changes.is_empty() { typed.text } else { "[{changes.join(", ")}] {typed.text}" }
+}
+
+test "a name in the title or a list is flagged just when it would now be read as another term" (
+  typings: List<Typing>,
+) {
+  var screen = Screen.new("a I", large)
+  var terms: List<Typed> = [screen.typed("a I", [:a, :identity])], definitions = Map<Word, Typed>()
+  for typing in typings.first_items(8) {
+    typed = match typing {
+      :number(name, is_one) => screen.typed("{name.text} = {if is_one { 1 } else { 0 }}", [])
+      :alias(name, other) => screen.typed("{name.text} = {other.text}", [other])
+      :term(hidden, first, second) => screen.typed(
+        "λ{hidden.text}. {first.text} {second.text}",
+        [first, second].filter(word => word != hidden),
+      )
+    }
+
+    // Ctrl-U clears a line that was refused.
+    is_defined = screen.press("t\x15{typed.text}\r").contains("Defined ")
+    match typing {
+      :number(name, _) | :alias(name, _) => if is_defined { definitions[name] = typed }
+      :term(_, _, _) => terms.push(typed)
+    }
+
+    expect screen.press(escape).starts_with(" {screen.expected_line(terms[terms.size - 1])}\n")
+  }
+
+  listed = screen.press("l")
+  for typed in terms { expect listed.contains("│ {screen.expected_line(typed)} ") }
+  _ = screen.press(escape)
+  defined = screen.press("d")
+  for _, typed in definitions { expect defined.contains("│ {screen.expected_line(typed)} ") }
+}

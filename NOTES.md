@@ -1,8 +1,5 @@
 # Notes
 
-## Open question
-- Does rule 5 cover text that's shown as it was typed? The title, and the lists of terms and definitions, still say `g I` after `I` is defined again, though that `I` means the old term. For now they stay as typed. The terms under Now, Next and Steps use only what a name means now.
-
 ## Rules that must always hold
 1. A substitution never captures a free variable.
 2. Renaming is a step of its own. It happens only when a name would clash, and it leaves the term the same term.
@@ -20,7 +17,7 @@
 - Parentheses and λs can be written about 4,000 deep. Deeper text is refused with a message.
 - A line continues an entry if it's indented further than that entry's first line, unless it begins a definition. Lines can end in LF, CR LF or CR. The prompt and `--term` read lines as a file does, and refuse more than one entry.
 - A definition can use only its own parameters, numbers and earlier definitions. One with a free variable is refused, since a λ could capture that variable where the name is used. A parameter hides a definition of the same name.
-- Defining a name again, even a standard one, changes only what's read after that.
+- Defining a name again, even a standard one, changes only what's read after that. The title and the lists keep earlier entries as they were typed, and flag each name that would now be read as another term, as in `[old I, free y] g I y`.
 - A free variable stays free, and in italics, if its name is defined later. That definition isn't written by its name in such a term.
 - There are 12 colors. A binder has a color of its own, which it keeps when it's copied or renamed. It borrows a spare one only while it's inside another λ of that color. λs that are inside one another never share a color, unless more than 12 are.
 - A strategy is said never to finish only when it has come back to the same term. One that stops at a limit is reported as such, since it might have finished later.

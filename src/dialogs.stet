@@ -2,7 +2,7 @@
 import extra/term_ui as ui
 import extra/tui { Run, Style }
 import ./app { App }
-import ./library { Source }
+import ./library { Library, Source }
 
 const width: ui.Length = :fixed(80)
 const list_height: ui.Length = :percent(80)
@@ -48,7 +48,7 @@ fn prompt(edit app: App) {
 fn exercises(edit app: App) {
   ui.dialog("exercises", "Terms", width: width, height: list_height, () => {
     app.listed = ui.list("terms", app.library.exercises.size, app.listed, index => {
-      source_line(app.library.exercises[index].source)
+      source_line(app.library, app.library.exercises[index].source)
     })
 
     if ui.is_pressed(:enter, help: "open") { app.open(app.listed) }
@@ -59,14 +59,14 @@ fn exercises(edit app: App) {
 fn definitions(edit app: App) {
   ui.dialog("definitions", "Definitions", width: width, height: list_height, () => {
     sources = app.library.sources.values()
-    ui.scroll_list("names", sources.size, index => source_line(sources[index]))
+    ui.scroll_list("names", sources.size, index => source_line(app.library, sources[index]))
     close_on_escape(edit app)
   })
 }
 
-fn source_line(source: Source) {
+fn source_line(library: Library, source: Source) {
   ui.styled_text([
-    Run { text: "{source.text.pad_end(28)}  " },
+    Run { text: "{library.text_of(source).pad_end(28)}  " },
     Run { text: source.note, style: Style { dim: true } },
   ])
 }

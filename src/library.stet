@@ -1,10 +1,11 @@
 // The definitions and the terms that have been loaded.
 import scan { ParseError }
-import ./parse { Parsed, parse_entry }
+import ./parse { Meanings, Parsed, parse_entry }
+import ./same { is_same }
 import ./term { Term }
 
 // How an entry was written: on one line, and with its comment set apart.
-pub data Source { text: Text, note: Text }
+pub data Source { text: Text, note: Text, meanings: Frozen<Meanings> }
 
 // A term to reduce.
 pub data Exercise { source: Source, term: Term }
@@ -43,13 +44,28 @@ pub fn Library.load(edit self, text: Str) {
   for passage in passages(text) { _ = @add_passage(passage) }
 }
 
+// The entry as it was written, after a flag such as "[old I, free y]" if any name in it would now
+// be read as another term.
+pub fn Library.text_of(self, source: Source) -> Text {
+  var changes = List<Text>()
+  for name, meant in source.meanings.value {
+    definition = @definitions.get(name) else continue
+
+    // Nearly every name is unchanged, and == is much the quicker test.
+    if definition.term == meant or is_same(definition.term, meant) { continue }
+    changes.push(if meant is :variable(_) { "free {name}" } else { "old {name}" })
+  }
+
+  if changes.is_empty() { source.text } else { "[{changes.join(", ")}] {source.text}" }
+}
+
 fn Library.add_passage(edit self, passage: Passage) -> Text? {
   entry = parse_entry(passage.text, @definitions, @next_serial) catch e {
     fail ParseError { ..e, line: passage.lines_above + e.line }
   }
 
   @next_serial = entry.next_serial
-  source = source_of(passage.text)
+  source = source_of(passage.text, entry.meanings)
   if entry.name is some(name) {
     @definitions[name] = entry.parsed
     @sources[name] = source
@@ -98,9 +114,13 @@ fn margin_of(line: Str) -> Str { line.trim_suffix(line.trim_start()) }
 
 fn code_of(line: Str) -> Str { line.cut('#').0.trim() }
 
-fn source_of(text: Str) -> Source {
+fn source_of(text: Str, take meanings: Meanings) -> Source {
   lines = text.lines()
   code = lines.map(line => code_of(line)).filter(line => not line.is_empty())
   notes = lines.filter_map(line => line.cut('#').1?.trim())
-  Source { text: code.join(" ").replace("\\", "λ"), note: notes.join(" ") }
+  Source {
+    text: code.join(" ").replace("\\", "λ"),
+    note: notes.join(" "),
+    meanings: Frozen.of(meanings),
+  }
 }

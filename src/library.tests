@@ -10,11 +10,11 @@ test "a file has definitions and terms, and an indented line continues the one a
   library = loaded(
     "\u{feff}# Heading\r\n\r\nk = \\x y.  # keeps\r\n\r\n   x\r\n  i = λx.x\r\nk i  # Try\r\nk\r\n"
   )
-  expect library.sources.get("k") == Source { text: "k = λx y. x", note: "keeps" }
+  expect library.sources["k"].text == "k = λx y. x" and library.sources["k"].note == "keeps"
   expect library.definitions.keys() == ["k", "i"]
   expect library.exercises.map(exercise => written(exercise.term))
     == ["(λx.λy.x) (λx.x)", "λx.λy.x"]
-  expect library.exercises[0].source == Source { text: "k i", note: "Try" }
+  expect library.exercises[0].source.text == "k i" and library.exercises[0].source.note == "Try"
 }
 
 test "a name that's defined again changes only what comes later" {

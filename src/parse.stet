@@ -9,14 +9,18 @@ const name_chars = ascii_set_where(c => c is 'a'..='z' | 'A'..='Z' | '0'..='9' |
 // A term, with every name and number spelled out, and how many parts that gives it.
 pub data Parsed { term: Term, parts: Int }
 
+// What each name that isn't a parameter was read as: a definition's term, or a free variable.
+pub type Meanings = Map<Text, Term>
+
 // `name` is there if the entry is a definition. `next_serial` is the first that it didn't use.
-pub data Entry { name: Text?, parsed: Parsed, next_serial: Int }
+pub data Entry { name: Text?, parsed: Parsed, meanings: Meanings, next_serial: Int }
 
 type Parser {
   input: Scanner,
   definitions: read Map<Text, Parsed>,
   defining: Text? = none,
   bound: List<Text> = [],
+  meanings: Meanings = Map(),
   next_serial: Int,
   parts: Int = 0,
 }
@@ -30,6 +34,7 @@ pub fn parse_entry(text: Str, definitions: Map<Text, Parsed>, first_serial: Int)
   Entry {
     name: parser.defining,
     parsed: Parsed { term: whole, parts: parser.parts },
+    meanings: parser.meanings,
     next_serial: parser.next_serial,
   }
 }
@@ -113,6 +118,7 @@ fn Parser.named(edit self) -> Term {
 
     if @definitions.get(word) is some(definition) {
       @count_parts(definition.parts)
+      @meanings[word] = definition.term
       return definition.term
     }
 
@@ -120,6 +126,8 @@ fn Parser.named(edit self) -> Term {
     if @defining is not none {
       fail @input.error_at(start, "{word} isn't a parameter or an earlier definition")
     }
+
+    @meanings[word] = :variable(word)
   }
 
   @count_parts(1)

@@ -32,7 +32,7 @@ pub fn show(edit app: App) {
   ui.with_size((columns, rows) => {
     ui.styled_text(
       [
-        Run { text: " {app.source.text}  ", style: bold },
+        Run { text: " {app.library.text_of(app.source)}  ", style: bold },
         Run { text: app.source.note, style: faint },
       ],
       wraps: false,

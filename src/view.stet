@@ -160,8 +160,7 @@ fn step_list(app: App, columns: Size) {
 
     number = "{stage.tally.steps()}".pad_start(number_width)
     var runs: List<Run> = [Run { text: "{number} {move.pad_end(12)} ", style: faint }]
-    pieces = app.notation.pieces(stage.term)
-    for piece in pieces.first_items(columns) { runs.push(paint.text_of(piece)) }
+    for piece in app.notation.first_pieces(stage.term, columns) { runs.push(paint.text_of(piece)) }
     ui.styled_text(runs, wraps: false)
   })
 

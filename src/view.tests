@@ -747,7 +747,8 @@ test "on any screen, a step that's newly shown is in view with all of its text" 
   rows: FullRows,
 ) {
   filler = "filler ".repeat(300)
-  text = "λfiller. {if loops { "Y I" } else { "filler" }} (I I) (K I) {filler}"
+  head = if loops { "(λx. I (x x)) (λx. I (x x))" } else { "filler" }
+  text = "λfiller. {head} (I I) (K I) {filler}"
   var screen = Screen.new(text, (columns, rows))
   _ = screen.press("\r")
   _ = screen.press("t{pasted("known = {written(screen.app.trail.now.term)}")}\r")

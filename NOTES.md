@@ -1,5 +1,10 @@
 # Notes
 
+## Open questions
+- Should an undo bring back the strategy too? It brings back the old pick, but keeps a strategy that was chosen since. So after Enter, i and u, the ▸ is on innermost-first while outermost-first's pick is selected. The heading does say whose pick it is.
+- Should a pair's label give every meaning of its parts? It gives one, and prefers a number, so `pair true false` is labeled ⟨true, 0⟩.
+- Should a strategy stop sooner on a term that keeps growing? The verdict on `factorial 3` takes about half a minute, while innermost-first goes on to 20,000 parts. Keys work meanwhile. A lower limit would refuse some terms that finish today.
+
 ## Rules that must always hold
 1. A substitution never captures a free variable.
 2. Renaming is a step of its own. It happens only when a name would clash, and it leaves the term the same term.
@@ -25,5 +30,5 @@
 - A run to the end is one line in the list of steps, and one undo takes all of it back. It leaves the strategy's pick selected, even if it couldn't take a step.
 - PgUp and PgDn move Steps by as many lines as are showing, and stop at step 0 and at the newest step. They never move the terms under Now and Next, and ↑ and ↓ never move Steps. While a box is open, none of them moves what's behind it.
 - Taking a step, finishing, undoing, restarting or opening another term brings the newest line of Steps into view. A key that takes no step, such as Enter on a finished term, leaves Steps where it is.
-- A tall term scrolls to its marks at each new step or pick, and gives up rows to the remarks below it. A list of names to rename that's too long for the screen is cut short with an ellipsis.
+- A tall term scrolls to its marks at each new step or pick, and gives up rows to the remarks below it. A list of names to rename, a label or a single name that's too long for the screen is cut short with an ellipsis.
 - Terms and definitions that are typed in last until the program ends. Nothing is saved.

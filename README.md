@@ -56,12 +56,13 @@ These hold for every term, in any call that returns. Many of the proofs compare 
 **The student's steps**
 - The student's term, or a strategy's, counts as finished only when no reduction remains anywhere inside it. Until then, the student always has a real reduction selected.
 - Taking a step gives the term of the selected reduction's next step, lists it as that kind of step, and counts it once. It does nothing only if the term is finished, or the next would pass the size limit. Drawing that step under Next is only tested.
+- After a run, the strategy's pick is selected. If the run stopped at the size limit, that's the step that was too large.
 - Picking a reduction or a strategy changes no term and no count. An undo brings back the term, the selection and the counts from before, and a restart the first term.
 - After a substitution or a run, the term is noted as a repeat exactly when it's the same term as one from fewer substitutions, and with such a step's number.
 
 **The strategies**
 - Outermost-first picks the leftmost reduction that's inside no other, and innermost-first the leftmost that has no other inside it.
-- A strategy's term and both of its counts are what the student gets by taking its picks one at a time from the same term.
+- A strategy's term and both of its counts are what the student gets by taking its picks one at a time from the same term. That the comparison starts both strategies from the student's first term is only tested.
 - If a strategy reports a loop, no number of its substitutions would finish the term. That a loop does get noticed is only tested.
 - Otherwise it stops short only at its limit of substitutions, or if the next term would pass the size limit. Each turn that it gets takes a bounded number of steps. That each step ends, and soon, is only tested.
 
@@ -74,10 +75,10 @@ These hold for every term, in any call that returns. Many of the proofs compare 
 
 ## What's only tested
 The proofs stop at the terms and the counts. Nothing is proved of how text becomes a term, what's drawn, or which key calls what.
-- Reading terms and files, and that a definition has no free variable that a λ could capture. Generated sessions define names, hide them and define them again, and every term that's written out has to read back as itself.
+- Reading terms and files, and that a definition has no free variable that a λ could capture. Generated sessions define names, hide them and define them again, and every term that's written out has to read back as itself. In the title and the lists, just the names that have changed have to be flagged.
 - The marks, the number of copies, the explanations, the colors and the labels. These are compared with separate models, on every small term or on generated ones.
 - That the screen says what was worked out. Tests read Now, Next, Steps and the strategies' rows off it, and check that the term under Next becomes the term under Now, and when it says "Finished". Which strategy is called better is checked on examples.
-- That each key does what the help says, which reduction ← and → move to, that every step can be scrolled into view, and that scrolling leaves your term, selection and counts alone.
+- That each key does what the help says, which reduction ← and → move to, that a new step's marks and text are in view, that every step can be scrolled into view, and that scrolling leaves your term, selection and counts alone.
 - The values of the limits in NOTES.md, and that the largest terms and the longest run neither hang the program nor crash it.
 
 ## The code

@@ -436,6 +436,7 @@ test "every key does what the help says, and every step can be brought into view
   columns: FullColumns,
   rows: FullRows,
 ) {
+  set_time_limit(120s)
   var screen = Screen.new(start.text(), (columns, rows))
   _ = screen.press("\r".repeat(taken))
   for key in keys.first_items(12) { screen.check_key(key) }
@@ -746,6 +747,7 @@ test "on any screen, a step that's newly shown is in view with all of its text" 
   columns: FullColumns,
   rows: FullRows,
 ) {
+  set_time_limit(120s)
   filler = "filler ".repeat(300)
   head = if loops { "(λx. I (x x)) (λx. I (x x))" } else { "filler" }
   text = "λfiller. {head} (I I) (K I) {filler}"

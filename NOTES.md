@@ -1,9 +1,7 @@
 # Notes
 
 ## Open questions
-- Should an undo bring back the strategy too? It brings back the old pick, but keeps a strategy that was chosen since. So after Enter, i and u, the ▸ is on innermost-first while outermost-first's pick is selected. The heading does say whose pick it is.
-- Should a pair's label give every meaning of its parts? It gives one, and prefers a number, so `pair true false` is labeled ⟨true, 0⟩.
-- Should a strategy stop sooner on a term that keeps growing? The verdict on `factorial 3` takes about half a minute, while innermost-first goes on to 20,000 parts. Keys work meanwhile. A lower limit would refuse some terms that finish today.
+- Should a run that loops or meets a limit still be reported with "Stopped:", as in "Stopped: innermost-first loops for ever."? It is, though *stopped* now also means that a strategy has no pick. That's reported as "call-by-value stops here".
 
 ## Rules that must always hold
 1. A substitution never captures a free variable.
@@ -11,10 +9,12 @@
 3. Terms that differ only in their bound names count as the same term, and no others do.
 4. A term is called finished only when no reduction remains anywhere inside it.
 5. The screen tells the truth: a variable has its binder's color, the step that's shown is the step that's taken, and a label or a name stands for just that term.
-6. A strategy's count is what I'd get by stepping through it myself, and a term that never finishes doesn't hang the program.
+6. Each of the four strategies' rows has the counts that I'd get by stepping through it myself, and a term that never finishes doesn't hang the program.
 7. I can bring every line of Steps into view without undoing anything.
 8. Scrolling never changes my term, my selection or my counts.
 9. Every key that the help names does what the help says.
+10. Call-by-name and call-by-value never pick a reduction inside a λ, and call-by-name never picks one inside an argument. Each stops only when its rule leaves it none.
+11. A stopped term is never called finished, and a stopped strategy is never called quickest.
 
 ## Other rules
 - A term of more than 20,000 parts (variables, λs and applications) is refused, and a strategy gives up after 100,000 substitutions. The program says so each time, and never calls such a term finished.
@@ -25,9 +25,15 @@
 - Defining a name again, even a standard one, changes only what's read after that. The title and the lists keep earlier entries as they were typed, and flag each name that would now be read as another term, as in `[old I, free y] g I y`.
 - A free variable stays free, and in italics, if its name is defined later. That definition isn't written by its name in such a term.
 - There are 12 colors. A binder has a color of its own, which it keeps when it's copied or renamed. It borrows a spare one only while it's inside another λ of that color. λs that are inside one another never share a color, unless more than 12 are.
-- A strategy is said never to finish only when it has come back to the same term. One that stops at a limit is reported as such, since it might have finished later.
-- The strategies are compared from the start of the term, by substitutions. Renamings are counted apart, and don't decide which is better.
-- A run to the end is one line in the list of steps, and one undo takes all of it back. It leaves the strategy's pick selected, even if it couldn't take a step.
+- A strategy is said never to finish only when it has come back to the same term. One that ends at a limit is reported as such, since it might have finished later.
+- The strategies are compared from the start of the term, by substitutions. Renamings are counted apart, and don't decide which is quickest.
+- The verdict names every strategy that finished in the fewest substitutions, or says "all four tie" or "none finished". It says "still counting" only while a strategy that's still going could win or tie, to judge by its own count and whether its term has a reduction left. The strategies take turns, and keys work meanwhile.
+- Where the strategy that I follow would pick but has stopped, nothing is selected, and Enter, Space and f take no step. → selects the first reduction, and ← the last. My own pick stays selected through its renamings, and after its substitution the strategy picks or stops again.
+- Now's heading names the strategy that I follow if it picks the selected reduction, or else the first that does in the order of the rows. It names none if there's only one reduction.
+- An undo brings back the old pick, and keeps the strategy that I chose last, even one that would stop there.
+- A pair's label gives one meaning for each part, and prefers a number, so `pair true false` is labeled ⟨true, 0⟩.
+- At 80 by 24, all five rows of Strategies fit, with Now, Next, their text and at least one line of Steps.
+- A run to the end is one line in the list of steps, and one undo takes all of it back. It leaves the strategy's pick selected, or nothing at a stop, even if it couldn't take a step.
 - PgUp and PgDn move Steps by as many lines as are showing, and stop at step 0 and at the newest step. They never move the terms under Now and Next, and ↑ and ↓ never move Steps. While a box is open, none of them moves what's behind it.
 - Taking a step, finishing, undoing, restarting or opening another term brings the newest line of Steps into view. A key that takes no step, such as Enter on a finished term, leaves Steps where it is.
 - A tall term scrolls to its marks at each new step or pick, and gives up rows to the remarks below it. A list of names to rename, a label or a single name that's too long for the screen is cut short with an ellipsis.

@@ -12,7 +12,7 @@ import ./preview { preview }
 import ./step { Step, Tally }
 import ./strategy { Strategy, redex_count, redex_number }
 import ./term { max_parts, part_count }
-import ./trail { Stage }
+import ./trail { Trail }
 
 const bold = Style { bold: true }
 const faint = Style { dim: true }
@@ -65,7 +65,7 @@ fn next_step(app: App, next: Step, place: Place, remarks: [Run], room: Room) {
   now = app.trail.now
   shown = preview(next, place)
 
-  heading("Now", selection_text(now, place))
+  heading("Now", selection_text(app.trail, place))
   term_box("now", app, app.notation.pieces(now.term, shown.before), room)
   remark_rows(remarks)
   heading("Next", if next.action is :substitution { "substitution" } else { "renaming" })
@@ -89,18 +89,19 @@ fn result(app: App, remarks: [Run], room: Room) {
   indented(() => ui.text("Finished: no reduction remains anywhere inside it.", style: good))
 }
 
-fn selection_text(now: Stage, place: Place) -> Text {
-  count = redex_count(now.term)
+fn selection_text(trail: Trail, place: Place) -> Text {
+  term = trail.now.term
+  count = redex_count(term)
   if count == 1 { return "the only reduction" }
 
-  choosers = Strategy.all.filter(strategy => strategy.choose(now.term) == place)
+  choosers = Strategy.all.filter(strategy => strategy.choose(term) == place)
   chooser = match choosers {
     [] => "your own pick"
-    [strategy] => "{strategy.title}'s pick"
-    else => "both strategies' pick"
+    _ if choosers.has(trail.strategy) => "{trail.strategy.title}'s pick"
+    [first, ..] => "{first.title}'s pick"
   }
 
-  "reduction {redex_number(now.term, place) + 1} of {count}, {chooser}"
+  "reduction {redex_number(term, place) + 1} of {count}, {chooser}"
 }
 
 // What's said below the term under Now, a row for each.

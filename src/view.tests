@@ -5,7 +5,6 @@ import ./model { nameless, successors }
 import ./samples { Sketch, read_with, written }
 import ./term { Term }
 import ./tokens { expected_signs, tokens }
-import ./trail { Trail }
 
 const left = "\x1b[D"
 const right = "\x1b[C"
@@ -104,6 +103,12 @@ test "the arrows and the strategies move the selection" {
   expect screen.press("\r").contains("2 of 2, innermost-first's pick\n I ((λx.x) a) b")
   expect screen.press("u{left}{left}{left}").contains("reduction 3 of 3")
   expect screen.press("\r\rro").contains("reduction 1 of 3")
+}
+
+test "a pick that strategies share is named for the one that I follow" {
+  var screen = Screen.new("g (I a) (I b)")
+  expect screen.press("").contains("reduction 1 of 2, outermost-first's pick")
+  expect screen.press("i").contains("reduction 1 of 2, innermost-first's pick")
 }
 
 test "a result is labeled, and n spells names out" {
@@ -540,9 +545,9 @@ fn Screen.check_step(edit self) {
   choosers = Strategy.all.filter(strategy => strategy.choose(from) == place)
   if all.size > 1 {
     expect before.contains(", your own pick") == choosers.is_empty()
-    expect before.contains(", both strategies' pick") == (choosers.size == 2)
+    named = if choosers.has(@app.trail.strategy) { @app.trail.strategy } else { choosers.first() }
     for strategy in Strategy.all {
-      expect before.contains(", {strategy.title}'s pick") == (choosers == [strategy])
+      expect before.contains(", {strategy.title}'s pick") == (named == strategy)
     }
   }
 

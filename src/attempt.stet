@@ -3,7 +3,7 @@ import ./course { coming_back_never_ends, is_on_course, never_finishes, shape_af
 import ./same { is_same }
 import ./shape { shape }
 import ./step { Tally }
-import ./strategy { Strategy, is_finished }
+import ./strategy { Strategy, is_finished, redex_count }
 import ./term { Term, max_parts, part_count, size_of }
 
 pub const max_substitutions = 100_000
@@ -51,6 +51,13 @@ pub fn Attempt.new(strategy: Strategy, start: Term, limit: Int = max_substitutio
   claim result.limit == limit
 
   Attempt { strategy, start, term: start, limit, landmark: start }
+}
+
+// Whether it's still going, and hasn't ruled out finishing in that many substitutions in all.
+pub fn Attempt.may_yet_finish_within(self, substitutions: Int) -> Bool {
+  if @outcome is not :running { return false }
+  @tally.substitutions < substitutions
+    or (@tally.substitutions == substitutions and redex_count(@term) == 0)
 }
 
 spec fn Attempt.step_count(self) -> Int { @tally.substitutions + @tally.renamings }

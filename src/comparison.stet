@@ -15,18 +15,23 @@ pub fn Comparison.advance(edit self, budget: Int) {
   for edit attempt in @attempts { attempt.advance(budget) }
 }
 
+// The strategies that finished in the fewest substitutions, or none while that could still change.
 // Renamings are left out of this, since they depend on how the term happens to be spelled.
-pub fn Comparison.verdict(self) -> Text {
-  if @is_running() { return "still counting" }
+fn Comparison.quickest(self) -> List<Strategy>? {
+  finished = @attempts.filter(attempt => attempt.outcome is :finished)
+  fewest = finished.map(attempt => attempt.tally.substitutions).min() else {
+    if @is_running() { return none }
+    return []
+  }
 
-  finished = @attempts
-    .filter(attempt => attempt.outcome is :finished)
-    .sorted_by(attempt => attempt.tally.substitutions)
-  [best, ..] = finished else return "neither finished"
-  [_, other] = finished else return "only {best.strategy.title} finished"
-  saved = other.tally.substitutions - best.tally.substitutions
-  if saved == 0 { return "both take as many substitutions" }
-  "{best.strategy.title} saves {saved.with_noun("substitution", "substitutions")}"
+  if @attempts.any(attempt => attempt.may_yet_finish_within(fewest)) { return none }
+  finished.filter(attempt => attempt.tally.substitutions == fewest).map(attempt => attempt.strategy)
+}
+
+pub fn Comparison.verdict(self) -> Text {
+  quickest = @quickest() else return "still counting"
+  if quickest.is_empty() { return "none finished" }
+  "quickest: {quickest.map(strategy => strategy.title).join(", ")}"
 }
 
 pub fn outcome_text(outcome: Outcome) -> Text {

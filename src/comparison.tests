@@ -1,5 +1,5 @@
 import ./library { Library }
-import ./samples { read_with }
+import ./samples { Sketch, read_with }
 
 fn verdict_on(text: Str) -> Text {
   var comparison = Comparison.new(read_with(Library.standard(), text))
@@ -8,12 +8,12 @@ fn verdict_on(text: Str) -> Text {
   comparison.verdict()
 }
 
-test "the verdict names the strategy that does better" {
-  expect verdict_on("(λx. f x x x) (I a)") == "innermost-first saves 2 substitutions"
-  expect verdict_on("(λx. b) (I a)") == "outermost-first saves 1 substitution"
-  expect verdict_on("I (I a)") == "both take as many substitutions"
-  expect verdict_on("K I omega") == "only outermost-first finished"
-  expect verdict_on("omega") == "neither finished"
+test "the verdict names the strategies that finished soonest" {
+  expect verdict_on("(λx. f x x x) (I a)") == "quickest: innermost-first"
+  expect verdict_on("(λx. b) (I a)") == "quickest: outermost-first"
+  expect verdict_on("I (I a)") == "quickest: outermost-first, innermost-first"
+  expect verdict_on("K I omega") == "quickest: outermost-first"
+  expect verdict_on("omega") == "none finished"
 }
 
 fn standard_comparison(note: Str) -> Comparison {
@@ -26,18 +26,41 @@ fn standard_comparison(note: Str) -> Comparison {
 }
 
 test "the standard terms show what their notes say" {
-  expect standard_comparison("Innermost-first saves").verdict().starts_with("innermost-first saves")
-  expect standard_comparison("Outermost-first saves").verdict().starts_with("outermost-first saves")
-  expect standard_comparison("Only outermost").verdict() == "only outermost-first finished"
-  expect standard_comparison("Neither").verdict() == "neither finished"
+  expect standard_comparison("Innermost-first saves").verdict() == "quickest: innermost-first"
+  expect standard_comparison("Outermost-first saves").verdict() == "quickest: outermost-first"
+  expect standard_comparison("Only outermost").verdict() == "quickest: outermost-first"
+  expect standard_comparison("Neither").verdict() == "none finished"
   expect standard_comparison(each("A name has", "A clash")).attempts
     .all(attempt => attempt.tally.renamings > 0)
 }
 
-test "renamings don't decide which is better, or by how much" {
-  expect verdict_on("(λx. f x x) (K y)") == "innermost-first saves 1 substitution"
+test "renamings don't decide which is quickest" {
+  expect verdict_on("(λx. f x x) (K y)") == "quickest: innermost-first"
 
   // Innermost-first takes two steps more here, since it renames three λs that are thrown away.
   expect verdict_on("(λx. f x x x) (I a) ((λx. b) ((λx p q r. x) (p q r)))")
-    == "innermost-first saves 1 substitution"
+    == "quickest: innermost-first"
+}
+
+test "the verdict waits for a strategy that could still win or tie, and no longer" {
+  // Each turn is one step. Outermost-first takes one, and finds in the next that it has finished.
+  var comparison = Comparison.new(read_with(Library.standard(), "(λx. b) (I (K y))"))
+  comparison.advance(1)
+  expect comparison.verdict() == "still counting"
+
+  // Innermost-first is level, after a renaming, but its term needs at least one more substitution.
+  comparison.advance(1)
+  expect comparison.attempts[1].tally.substitutions == 1 and comparison.is_running()
+  expect comparison.verdict() == "quickest: outermost-first"
+}
+
+test "a verdict that's given early is never taken back" (body: Sketch, argument: Sketch) {
+  var comparison = Comparison.new(Sketch.redex(:x, body, argument).term())
+  for _ in 0..30 {
+    before = comparison.verdict()
+    comparison.advance(1)
+    if before != "still counting" { expect comparison.verdict() == before }
+  }
+
+  expect comparison.is_running() or comparison.verdict() != "still counting"
 }

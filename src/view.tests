@@ -236,7 +236,7 @@ test "the strategies' counts are shown beside the student's" {
   var screen = Screen.new("(λx y. x x) (I y)")
   _ = screen.press("\r\r")
   expect screen.settle().contains("""
-     Strategies · innermost-first saves 1 substitution
+     Strategies · quickest: innermost-first
     ▸outermost-first       3 substitutions       1 renaming   finished
      innermost-first       2 substitutions       1 renaming   finished
      your steps            1 substitution        1 renaming   so far
@@ -248,6 +248,18 @@ test "keys work while a strategy is still going" {
   screen.session.advance(10ms)
   shown = screen.press("\r")
   expect shown.contains("still going") and shown.contains(" 1 substitute")
+}
+
+test "the verdict doesn't wait for a strategy that has already lost" {
+  var screen = Screen.new("factorial 3")
+  while not screen.counts("outermost-first").ends_with(" finished") {
+    expect screen.press("").contains("Strategies · still counting\n")
+    screen.tick()
+  }
+
+  expect screen.press("").contains("Strategies · quickest: outermost-first\n")
+  expect screen.counts("outermost-first").starts_with("694 substitutions")
+  expect screen.counts("innermost-first").ends_with("still going")
 }
 
 test "f finishes the term, and one undo takes that back" {
@@ -673,7 +685,7 @@ test "a term that outgrows the limit is reported as such, and never as finished"
   _ = screen.press("f")
   shown = screen.settle()
   expect shown.contains("Stopped: outermost-first grew past 20,000 parts.")
-  expect shown.contains("Strategies · neither finished") and not shown.contains("Finished")
+  expect shown.contains("Strategies · none finished") and not shown.contains("Finished")
   for strategy in Strategy.all {
     expect screen.counts(strategy.title).ends_with("grew past 20,000 parts")
   }

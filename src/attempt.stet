@@ -11,6 +11,7 @@ pub const max_substitutions = 100_000
 pub type Outcome =
   | running
   | finished
+  | stopped    // It has no pick, though reductions remain.
   | loops      // It came back to the same term, so it would go round for ever.
   | too_large  // The next term would have more than `max_parts`.
   | gave_up    // It reached its limit of substitutions.
@@ -28,13 +29,14 @@ pub type Attempt {
   landmark_substitutions: ProofOnly<Int> = proof_only(0),
 }
   claim if @outcome is :finished { is_finished(@term) }
-  claim if @outcome is :too_large | :gave_up { not is_finished(@term) }
+  claim if @outcome is :stopped | :too_large | :gave_up { not is_finished(@term) }
+  claim if @outcome is :stopped { @strategy.reaches_no_redex(@term) }
   // The term and the counts are what a student would get by hand, and what the textbook would.
   claim is_on_course(@strategy, @start, @term, @tally)
   claim shape_after(@strategy, shape(@start), @tally.substitutions) == shape(@term)
   // A loop is reported only if no number of substitutions would finish the term.
   claim if @outcome is :loops { never_finishes(@strategy, shape(@start)) }
-  // It stops short only at one of its limits, and never goes past its limit of substitutions.
+  // It's cut short only at one of its limits, and never goes past its limit of substitutions.
   claim if @outcome is :too_large {
     @strategy.next_step(@term) is some(next) and size_of(next.after) > max_parts
   }
@@ -77,7 +79,7 @@ fn Attempt.take_step(edit self) -> Int {
   require @outcome is :running
 
   next = @strategy.next_step(@term) else {
-    @outcome = :finished
+    @outcome = if redex_count(@term) == 0 { :finished } else { :stopped }
     return 0
   }
 

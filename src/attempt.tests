@@ -1,6 +1,8 @@
 import ./familiar { labels }
 import ./library { Library }
-import ./model { Nameless, innermost_successor, nameless, successors }
+import ./model {
+  Nameless, by_name_number, by_value_number, innermost_successor, nameless, successors,
+}
 import ./samples { Sketch, read_with }
 
 fn completed(strategy: Strategy, start: Term, limit: Int = max_substitutions) -> Attempt {
@@ -13,11 +15,14 @@ fn attempted(strategy: Strategy, text: Str, limit: Int = max_substitutions) -> A
   completed(strategy, read_with(Library.standard(), text), limit)
 }
 
+// Where the strategy stops, outermost-first goes on.
 fn answer(strategy: Strategy, text: Str) -> List<Text> {
-  labels(attempted(strategy, text).term, Library.standard())
+  var attempt = attempted(strategy, text)
+  if attempt.outcome is :stopped { attempt = completed(:outermost, attempt.term) }
+  labels(attempt.term, Library.standard())
 }
 
-test "the standard arithmetic is right under both strategies" {
+test "the standard arithmetic is right under every strategy" {
   strategy = each(Strategy.all)
   for a in 0..4 {
     for b in 0..4 {
@@ -63,12 +68,18 @@ test "a term that outgrows the limit is stopped before it does" {
 test "a strategy gives up only if it needs more than its limit" {
   expect attempted(:outermost, "plus 2 3", limit: 6).outcome == :finished
   expect attempted(:outermost, "plus 2 3", limit: 5).outcome == :gave_up
+
+  stopper = each(Strategy.by_name, :by_value)
+  expect attempted(stopper, "plus 2 3", limit: 2).outcome == :stopped
+  expect attempted(stopper, "plus 2 3", limit: 1).outcome == :gave_up
 }
 
 fn model_step(strategy: Strategy, term: Nameless) -> Nameless? {
   match strategy {
     :outermost => successors(term).first()
     :innermost => innermost_successor(term)
+    :by_name => successors(term)[try by_name_number(term)]
+    :by_value => successors(term)[try by_value_number(term)]
   }
 }
 
@@ -81,7 +92,8 @@ fn check_against_model(strategy: Strategy, start: Term, limit: Int) {
   }
 
   expect nameless(attempt.term) == current
-  expect (attempt.outcome is :finished) == (model_step(strategy, current) is none)
+  expect (attempt.outcome is :finished) == successors(current).is_empty()
+  expect (attempt.outcome is :finished | :stopped) == (model_step(strategy, current) is none)
   if attempt.outcome is :loops { expect earlier.has(current) }
 }
 

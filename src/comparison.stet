@@ -1,4 +1,4 @@
-// Both strategies' attempts at one term, side by side.
+// Every strategy's attempt at one term, side by side.
 import ./attempt { Attempt, Outcome, max_substitutions }
 import ./strategy { Strategy }
 import ./term { Term, max_parts }
@@ -31,6 +31,7 @@ fn Comparison.quickest(self) -> List<Strategy>? {
 pub fn Comparison.verdict(self) -> Text {
   quickest = @quickest() else return "still counting"
   if quickest.is_empty() { return "none finished" }
+  if quickest.size == Strategy.all.size { return "all four tie" }
   "quickest: {quickest.map(strategy => strategy.title).join(", ")}"
 }
 
@@ -38,6 +39,7 @@ pub fn outcome_text(outcome: Outcome) -> Text {
   match outcome {
     :running => "still going"
     :finished => "finished"
+    :stopped => "stopped, not finished"
     :loops => "loops for ever"
     :too_large => "grew past {max_parts.with_commas()} parts"
     :gave_up => "gave up at {max_substitutions.with_commas()}"

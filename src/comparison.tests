@@ -9,11 +9,17 @@ fn verdict_on(text: Str) -> Text {
 }
 
 test "the verdict names the strategies that finished soonest" {
-  expect verdict_on("(λx. f x x x) (I a)") == "quickest: innermost-first"
-  expect verdict_on("(λx. b) (I a)") == "quickest: outermost-first"
-  expect verdict_on("I (I a)") == "quickest: outermost-first, innermost-first"
-  expect verdict_on("K I omega") == "quickest: outermost-first"
+  expect verdict_on("(λx. f x x x) (I a)") == "quickest: innermost-first, call-by-value"
+  expect verdict_on("(λx. b) (I a)") == "quickest: outermost-first, call-by-name"
+  expect verdict_on("I (I a)") == "all four tie"
+  expect verdict_on("K I omega") == "quickest: outermost-first, call-by-name"
   expect verdict_on("omega") == "none finished"
+}
+
+test "a strategy that stopped isn't quickest, with fewer substitutions or as many" {
+  expect verdict_on("plus 2 3") == "quickest: outermost-first, innermost-first"
+  expect verdict_on("g ((λx. λz. x z z) (λu. u)) ((λx. b) (I a))") == "quickest: outermost-first"
+  expect verdict_on("λz. omega") == "none finished"
 }
 
 fn standard_comparison(note: Str) -> Comparison {
@@ -27,19 +33,20 @@ fn standard_comparison(note: Str) -> Comparison {
 
 test "the standard terms show what their notes say" {
   expect standard_comparison("Innermost-first saves").verdict() == "quickest: innermost-first"
-  expect standard_comparison("Outermost-first saves").verdict() == "quickest: outermost-first"
-  expect standard_comparison("Only outermost").verdict() == "quickest: outermost-first"
-  expect standard_comparison("Neither").verdict() == "none finished"
+  expect standard_comparison("Outermost-first saves").verdict()
+    == "quickest: outermost-first, call-by-name"
+  expect standard_comparison("Only two").verdict() == "quickest: outermost-first, call-by-name"
+  expect standard_comparison("No strategy").verdict() == "none finished"
   expect standard_comparison(each("A name has", "A clash")).attempts
-    .all(attempt => attempt.tally.renamings > 0)
+    .all(attempt => (attempt.tally.renamings > 0) == (attempt.outcome is not :stopped))
 }
 
 test "renamings don't decide which is quickest" {
-  expect verdict_on("(λx. f x x) (K y)") == "quickest: innermost-first"
+  expect verdict_on("(λx. f x x) (K y)") == "quickest: innermost-first, call-by-value"
 
   // Innermost-first takes two steps more here, since it renames three λs that are thrown away.
   expect verdict_on("(λx. f x x x) (I a) ((λx. b) ((λx p q r. x) (p q r)))")
-    == "quickest: innermost-first"
+    == "quickest: innermost-first, call-by-value"
 }
 
 test "the verdict waits for a strategy that could still win or tie, and no longer" {
@@ -51,7 +58,7 @@ test "the verdict waits for a strategy that could still win or tie, and no longe
   // Innermost-first is level, after a renaming, but its term needs at least one more substitution.
   comparison.advance(1)
   expect comparison.attempts[1].tally.substitutions == 1 and comparison.is_running()
-  expect comparison.verdict() == "quickest: outermost-first"
+  expect comparison.verdict() == "quickest: outermost-first, call-by-name"
 }
 
 test "a verdict that's given early is never taken back" (body: Sketch, argument: Sketch) {

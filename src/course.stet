@@ -23,7 +23,7 @@ spec fn progress_after(strategy: Strategy, start: Term, steps: Int) -> Progress?
   Progress { term: next.after, substitutions: before.substitutions + added }
 }
 
-// The shape after that many substitutions, or none if the term is finished in fewer.
+// The shape after that many substitutions, or none if the strategy finishes or stops in fewer.
 pub spec fn shape_after(strategy: Strategy, start: Shape, substitutions: Int) -> Shape? {
   if substitutions <= 0 { return start }
   whole = try shape_after(strategy, start, substitutions - 1)

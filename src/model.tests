@@ -63,3 +63,29 @@ pub fn innermost_successor(term: Nameless) -> Nameless? {
     }
   }
 }
+
+// A redex, as the turns that lead to it: λ into a body, f into a function and a into an argument.
+fn redex_paths(term: Nameless, path: Str = "") -> List<Text> {
+  match term {
+    :free(_) | :bound(_) => []
+    :function(body) => redex_paths(body, "{path}λ")
+    :call(left, right) => {
+      own: List<Text> = if left is :function(_) { [path] } else { [] }
+      own + redex_paths(left, "{path}f") + redex_paths(right, "{path}a")
+    }
+  }
+}
+
+// Which of the `successors` call-by-name takes: the one that's inside no λ and no argument.
+pub fn by_name_number(term: Nameless) -> Size? {
+  redex_paths(term).find_where(path => not path.contains("λ") and not path.contains("a"))
+}
+
+// Which call-by-value takes: of those outside every λ, the leftmost with none of the others inside.
+pub fn by_value_number(term: Nameless) -> Size? {
+  all = redex_paths(term)
+  outside = all.filter(path => not path.contains("λ"))
+  all.find_where(path => {
+    outside.has(path) and not outside.any(other => other != path and other.starts_with(path))
+  })
+}

@@ -74,3 +74,19 @@ pub spec fn is_left_of(first: Place, second: Place) -> Bool {
     else => false
   }
 }
+
+pub spec fn is_in_lambda(place: Place) -> Bool {
+  match place {
+    :here => false
+    :body(_) => true
+    :left(rest) | :right(rest) => is_in_lambda(rest)
+  }
+}
+
+pub spec fn is_in_argument(place: Place) -> Bool {
+  match place {
+    :here => false
+    :right(_) => true
+    :body(rest) | :left(rest) => is_in_argument(rest)
+  }
+}

@@ -37,6 +37,6 @@ second (pair 1 (succ 1))       # Taking a pair apart
 S K K                          # The identity, the long way round
 (λn. pair n n) (plus 1 1)      # Innermost-first saves work
 K 1 (times 3 3)                # Outermost-first saves work
-K I omega                      # Only outermost-first finishes
-omega                          # Neither finishes
+K I omega                      # Only two strategies finish
+omega                          # No strategy finishes
 factorial 3                    # Recursion

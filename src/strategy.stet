@@ -1,14 +1,24 @@
 // Finds the redexes in a term, and chooses among them.
-import ./place { Place, is_inside, is_left_of, part_of }
+import ./place { Place, is_in_argument, is_in_lambda, is_inside, is_left_of, part_of }
 import ./shape { Shape, bind, shape }
 import ./step { Step, step }
 import ./term { Term }
 
-// Of the redexes that are inside no other, or that hold no other, each takes the leftmost. Both
-// reduce inside functions too.
-pub table Strategy | title: Str {
-  outermost        | "outermost-first"
-  innermost        | "innermost-first"
+// Of the redexes that a strategy `reaches`, it takes the one that it `prefers`.
+pub table Strategy | title: Str        | short_title: Str {
+  outermost        | "outermost-first" | "outermost"
+  innermost        | "innermost-first" | "innermost"
+  by_name          | "call-by-name"    | "by name"
+  by_value         | "call-by-value"   | "by value"
+}
+
+// Whether the strategy may take a redex there at all.
+pub spec fn Strategy.reaches(self, place: Place) -> Bool {
+  match self {
+    :outermost | :innermost => true
+    :by_name => not is_in_lambda(place) and not is_in_argument(place)
+    :by_value => not is_in_lambda(place)
+  }
 }
 
 pub spec fn is_redex_at(term: Term, place: Place) -> Bool {
@@ -20,11 +30,15 @@ pub spec fn is_finished(term: Term) -> Bool {
   every place: Place { not is_redex_at(term, place) }
 }
 
+pub spec fn Strategy.reaches_no_redex(self, term: Term) -> Bool {
+  every place: Place { not (is_redex_at(term, place) and @reaches(place)) }
+}
+
 // Whether the strategy takes a redex at `first` sooner than one at `second`.
 pub spec fn Strategy.prefers(self, first: Place, second: Place) -> Bool {
   is_left_of(first, second) or match self {
-    :outermost => is_inside(second, first)
-    :innermost => is_inside(first, second)
+    :outermost | :by_name => is_inside(second, first)
+    :innermost | :by_value => is_inside(first, second)
   }
 }
 
@@ -32,24 +46,25 @@ pub spec fn Strategy.prefers(self, first: Place, second: Place) -> Bool {
 pub spec fn Strategy.pick(self, whole: Shape) -> Place? {
   match whole {
     :free(_) | :bound(_) => none
-    :function(body) => :body(try @pick(body))
+    :function(body) => if self is :by_name | :by_value { none } else { :body(try @pick(body)) }
     :call(left, right) => {
-      if self is :outermost and left is :function(_) { return :here }
+      if self is :outermost | :by_name and left is :function(_) { return :here }
       if @pick(left) is some(place) { return :left(place) }
-      if @pick(right) is some(place) { return :right(place) }
+      if self is not :by_name and @pick(right) is some(place) { return :right(place) }
       if left is :function(_) { :here } else { none }
     }
   }
 }
 
-// Returns the redex to reduce next, or none if the term is finished.
+// Returns the redex to reduce next, or none if the term is finished or the strategy has stopped.
 pub fn Strategy.choose(self, term: Term) -> Place? {
-  claim (result is none) == is_finished(term)
-  claim if result is some(place) { is_redex_at(term, place) }
+  claim (result is none) == @reaches_no_redex(term)
+  claim if self is :outermost | :innermost { (result is none) == is_finished(term) }
+  claim if result is some(place) { is_redex_at(term, place) and @reaches(place) }
 
-  // It's preferred to every other redex, and bound names have no say in it.
+  // It's preferred to every other redex in reach, and bound names have no say in it.
   claim every other: Place {
-    if result is some(place) and is_redex_at(term, other) {
+    if result is some(place) and is_redex_at(term, other) and @reaches(other) {
       other == place or @prefers(place, other)
     }
   } by {
@@ -67,6 +82,8 @@ pub fn Strategy.choose(self, term: Term) -> Place? {
   match self {
     :outermost => outermost(term)
     :innermost => innermost(term)
+    :by_name => by_name(term)
+    :by_value => by_value(term)
   }
 }
 
@@ -100,6 +117,21 @@ fn innermost(term: Term) -> Place? {
       if is_redex(term) { :here } else { none }
     }
   }
+}
+
+fn by_name(term: Term) -> Place? {
+  match term {
+    :variable(_) | :function(_, _) => none
+    :call(:function(_, _), _) => :here
+    :call(left, _) => :left(try by_name(left))
+  }
+}
+
+fn by_value(term: Term) -> Place? {
+  :call(left, right) = term else return none
+  if by_value(left) is some(place) { return :left(place) }
+  if by_value(right) is some(place) { return :right(place) }
+  if is_redex(term) { :here } else { none }
 }
 
 fn is_redex(term: Term) -> Bool { term is :call(:function(_, _), _) }
@@ -168,7 +200,7 @@ proof fn binding_moves_no_pick(strategy: Strategy, whole: Shape, name: Text, dep
 }
 
 proof fn the_pick_is_preferred(strategy: Strategy, term: Term, other: Place) {
-  claim if is_redex_at(term, other) {
+  claim if is_redex_at(term, other) and strategy.reaches(other) {
     strategy.pick(shape(term)) is some(place) and (other == place or strategy.prefers(place, other))
   }
 

@@ -13,6 +13,7 @@ pub type Move = start | substitution | renaming(from: Text, to: Text) | run(Stra
 
 pub type Stage {
   pub readonly term: Term,
+  // This is none if the term is finished, or the strategy has stopped.
   pub readonly selected: Place?,
   pub readonly move: Move,
   // All the steps since the start.
@@ -20,14 +21,12 @@ pub type Stage {
   // The number of an earlier step with the same term, if substitutions have led back to it.
   pub readonly repeats: Int?,
 }
-  // A redex is selected, unless no reduction remains anywhere.
-  claim (@selected is none) == is_finished(@term)
   claim if @selected is some(place) { is_redex_at(@term, place) }
 
 pub fn Stage.is_finished(self) -> Bool {
   claim result == is_finished(@term)
 
-  @selected is none
+  @selected is none and redex_count(@term) == 0
 }
 
 // This is both the step that's shown and the one that `Trail.take_step` takes.
@@ -125,7 +124,7 @@ pub fn Trail.move_selection(edit self, by: Int) {
   @now = Stage { ..@now, selected }
 }
 
-// Does nothing if the term is finished, or if the next one would be too large.
+// Does nothing if nothing is selected, or if the next term would be too large.
 pub fn Trail.take_step(edit self) {
   spec before = old @now
   claim if before.next_step() is some(next) and size_of(next.after) <= max_parts {

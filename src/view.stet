@@ -78,15 +78,21 @@ fn next_step(app: App, next: Step, place: Place, remarks: [Run], room: Room) {
   }
 }
 
+// With no step to show, the term is either finished or one at which the strategy has stopped.
 fn result(app: App, remarks: [Run], room: Room) {
-  heading("Now", "finished")
-  term_box("now", app, app.notation.pieces(app.trail.now.term), Room {
-    ..room,
-    rows: 2 * room.rows,
-  })
+  now = app.trail.now
+  is_finished = now.is_finished()
 
+  heading("Now", if is_finished { "finished" } else { "stopped" })
+  term_box("now", app, app.notation.pieces(now.term), Room { ..room, rows: 2 * room.rows })
   remark_rows(remarks)
-  indented(() => ui.text("Finished: no reduction remains anywhere inside it.", style: good))
+  if is_finished {
+    indented(() => ui.text("Finished: no reduction remains anywhere inside it.", style: good))
+  } else {
+    remaining = redex_count(now.term).with_noun("reduction remains", "reductions remain")
+    message = "{app.trail.strategy.title} stops here, but {remaining}. ← →, o or i go on."
+    indented(() => ui.text(message, style: warning))
+  }
 }
 
 fn selection_text(trail: Trail, place: Place) -> Text {
@@ -112,7 +118,7 @@ fn remarks_on(app: App) -> List<Run> {
     remarks.push(Run { text: "= {known.join(" = ")}", style: good })
   }
 
-  if app.trail.now.move is :run(strategy, outcome) and outcome is not :finished | :running {
+  if app.trail.now.move is :run(strategy, outcome) and outcome is :loops | :too_large | :gave_up {
     text = "Stopped: {strategy.title} {outcome_text(outcome)}."
     remarks.push(Run { text, style: warning })
   }
@@ -156,7 +162,7 @@ fn step_list(app: App, columns: Size) {
       :start => "start"
       :substitution => "substitute"
       :renaming(from, to) => "rename {from}→{to}"
-      :run(strategy, _) => "⋯ {strategy.name}"
+      :run(strategy, _) => "⋯ {strategy.short_title}"
     }
 
     number = "{stage.tally.steps()}".pad_start(number_width)
@@ -207,10 +213,12 @@ const key_rows: List<List<(Text, Text)>> = [
     ("←→", "pick"),
     ("o", "outermost"),
     ("i", "innermost"),
+    ("b", "by name"),
+    ("v", "by value"),
     ("f", "finish"),
-    ("r", "restart"),
   ],
   [
+    ("r", "restart"),
     ("u", "undo"),
     ("t", "type a term"),
     ("l", "list terms"),
@@ -238,6 +246,8 @@ fn handle_keys(edit app: App) {
   if ui.is_pressed(:right) { app.trail.move_selection(1) }
   if ui.is_pressed(:char('o')) { app.trail.follow(:outermost) }
   if ui.is_pressed(:char('i')) { app.trail.follow(:innermost) }
+  if ui.is_pressed(:char('b')) { app.trail.follow(:by_name) }
+  if ui.is_pressed(:char('v')) { app.trail.follow(:by_value) }
   if ui.is_pressed(:char('f')) { app.start_run() }
   if ui.is_pressed(:char('u')) or ui.is_pressed(:backspace) { app.trail.undo() }
   if ui.is_pressed(:char('r')) { app.trail.restart() }

@@ -147,16 +147,16 @@ test "the steps so far are listed, and a renaming is one of them" {
 
 test "PgUp goes back through a finished term's steps, and PgDn returns" {
   var screen = Screen.new("minus 3 3")
-  expect screen.steps_after("\r".repeat(31)) == numbers(20, 31)
+  expect screen.steps_after("\r".repeat(31)) == numbers(22, 31)
   earlier = screen.steps_after(page_up)
-  expect earlier.has(19) and not earlier.has(31)
+  expect earlier.has(21) and not earlier.has(31)
 
   shown = screen.press(page_up.repeat(20))
   expect shown.contains(" Steps\n  0 start        minus 3 3")
   expect shown.contains(" λf.λx.x\n = 0 = false\n Finished")
   expect shown.contains("your steps           31 substitutions       0 renamings")
   expect screen.press(page_up) == shown
-  expect screen.steps_after(page_down.repeat(20)) == numbers(20, 31)
+  expect screen.steps_after(page_down.repeat(20)) == numbers(22, 31)
 }
 
 test "under a tall term, PgUp and PgDn move just the steps, and the arrows just the terms" {
@@ -200,14 +200,14 @@ test "PgUp and PgDn scroll the definitions, and not the steps behind them" {
   shown = screen.press(page_down)
   expect shown.contains("factorial = ") and not shown.contains("I = λx. x")
   expect screen.press(page_up).contains("I = λx. x")
-  expect screen.steps_after(escape) == numbers(20, 31)
+  expect screen.steps_after(escape) == numbers(22, 31)
 }
 
 test "the steps of a term that's opened after scrolling back are followed again" {
   var screen = Screen.new("minus 3 3")
-  expect screen.steps_after("\r".repeat(31) + page_up.repeat(2)).has(0)
+  expect screen.steps_after("\r".repeat(31) + page_up.repeat(3)).has(0)
   expect screen.steps_after(each("l\r", "tminus 3 3\r", "r")) == [0]
-  expect screen.steps_after("\r".repeat(31)) == numbers(20, 31)
+  expect screen.steps_after("\r".repeat(31)) == numbers(22, 31)
 }
 
 test "the steps stay where they are during a long run, and its end is brought into view" {
@@ -224,21 +224,23 @@ test "the newest step stays in view as the screen shrinks, once it has been page
   var screen = Screen.new("minus 3 3", (80, each(30, 60)))
   _ = screen.press("\r".repeat(31) + page_up + page_down)
   screen.session.resize((80, 24))
-  expect screen.steps_after("") == numbers(20, 31)
+  expect screen.steps_after("") == numbers(22, 31)
 }
 
 test "a PgUp that's typed ahead of the screen isn't lost" {
   var screen = Screen.new("minus 3 3")
-  expect screen.steps_after("\r".repeat(31) + page_up) == numbers(8, 19)
+  expect screen.steps_after("\r".repeat(31) + page_up) == numbers(12, 21)
 }
 
 test "the strategies' counts are shown beside the student's" {
   var screen = Screen.new("(λx y. x x) (I y)")
   _ = screen.press("\r\r")
   expect screen.settle().contains("""
-     Strategies · quickest: innermost-first
+     Strategies · quickest: innermost-first, call-by-value
     ▸outermost-first       3 substitutions       1 renaming   finished
      innermost-first       2 substitutions       1 renaming   finished
+     call-by-name          1 substitution        1 renaming   stopped, not finished
+     call-by-value         2 substitutions       1 renaming   finished
      your steps            1 substitution        1 renaming   so far
     """)
 }
@@ -252,7 +254,9 @@ test "keys work while a strategy is still going" {
 
 test "the verdict doesn't wait for a strategy that has already lost" {
   var screen = Screen.new("factorial 3")
-  while not screen.counts("outermost-first").ends_with(" finished") {
+
+  // Call-by-value could win until it outgrows the limit, which takes fewer than 694 substitutions.
+  while ["outermost-first", "call-by-value"].any(title => screen.counts(title).ends_with("going")) {
     expect screen.press("").contains("Strategies · still counting\n")
     screen.tick()
   }
@@ -260,6 +264,7 @@ test "the verdict doesn't wait for a strategy that has already lost" {
   expect screen.press("").contains("Strategies · quickest: outermost-first\n")
   expect screen.counts("outermost-first").starts_with("694 substitutions")
   expect screen.counts("innermost-first").ends_with("still going")
+  expect screen.counts("call-by-name") == "15 substitutions 0 renamings stopped, not finished"
 }
 
 test "f finishes the term, and one undo takes that back" {
@@ -352,6 +357,8 @@ table HelpKey | typed: Str {
   finish      | "f"
   outermost   | "o"
   innermost   | "i"
+  by_name     | "b"
+  by_value    | "v"
   names       | "n"
   up          | up
   down        | down
@@ -392,6 +399,8 @@ fn trail_after(take trail: Trail, key: HelpKey) -> Trail {
     :right => trail.move_selection(1)
     :outermost => trail.follow(:outermost)
     :innermost => trail.follow(:innermost)
+    :by_name => trail.follow(:by_name)
+    :by_value => trail.follow(:by_value)
     :finish => {
       var attempt = Attempt.new(trail.strategy, trail.now.term)
       attempt.advance(Int.max_value())
@@ -437,7 +446,7 @@ fn Screen.check_key(edit self, key: HelpKey) {
     }
     :up | :down => expect after == before
     :prompt | :exercises | :definitions | :help => expect after == before and @terms() == terms
-    :enter | :space | :finish if trail.now.is_finished() => expect after == before
+    :enter | :space | :finish if trail.now.selected is none => expect after == before
     else => {}
   }
 }
@@ -500,7 +509,10 @@ fn Screen.read(edit self, heading: Str) -> Reading {
   first = top + if heading == "Next" { 2 } else { 1 }  // Next begins with its explanation.
   for index in first..lines.size {
     line = lines[index]
-    if ["━━", " = ", " This is", " Finished:"].any(start => line.starts_with(start)) { break }
+    if ["━━", " = ", " This is", " Finished:", " call-by-"].any(start => line.starts_with(start)) {
+      break
+    }
+
     if is_signs(line) { continue }
 
     reading.text.add(line)
@@ -614,6 +626,8 @@ table Choice | typed: Str {
   right      | right
   outermost  | "o"
   innermost  | "i"
+  by_name    | "b"
+  by_value   | "v"
   names      | "n"
   undo       | "u"
 }
@@ -635,7 +649,7 @@ test "the term under Next becomes the term under Now, in its colors and with its
 }
 
 test "it does on the way through the standard terms, nested clashes and a late loop" {
-  keys = each("", "n", "in", right)
+  keys = each("", "n", "in", "b", "vn", right)
   standard = Library.standard().exercises.map(exercise => exercise.source.text)
   for text in standard + ["λy. (λx y z. x (λy. x y) z) (y z)", "K omega y"] {
     var screen = Screen.new(text, large)
@@ -653,6 +667,13 @@ fn Screen.counts(edit self, title: Str) -> Text {
   (row.cut_text(title).1 else panic("the row has its title")).words().list().join(" ")
 }
 
+table key_for(strategy: Strategy) -> Str {
+  :outermost => "o"
+  :innermost => "i"
+  :by_name   => "b"
+  :by_value  => "v"
+}
+
 test "a strategy's row is what I get with Enter or with f, whatever I did before restarting" (
   body: Sketch,
   argument: Sketch,
@@ -662,22 +683,25 @@ test "a strategy's row is what I get with Enter or with f, whatever I did before
   var screen = Screen.new(written(Sketch.redex(:x, body, argument).term()))
   if not screen.has_small_step() { return }
   for choice in detour.first_items(2) { _ = screen.press("{choice.typed}\r") }
-  _ = screen.press(if strategy is :outermost { "or" } else { "ir" })
+  _ = screen.press("{key_for(strategy)}r")
 
   var substitutions = 0, renamings = 0
-  while not screen.press("").contains("Finished:") {
+  while screen.press("").contains(" Next · ") {
     if substitutions == 12 or not screen.has_small_step() { return }
     if screen.press("").contains("Next · renaming") { renamings += 1 } else { substitutions += 1 }
     _ = screen.press("\r")
   }
 
+  is_finished = screen.press("").contains("Finished:")
+  expect screen.press("").contains("{strategy.title} stops here") == not is_finished
   by_hand = "{substitutions.with_noun("substitution", "substitutions")} "
-    + "{renamings.with_noun("renaming", "renamings")} finished"
-  expect screen.counts("your steps") == by_hand
+    + "{renamings.with_noun("renaming", "renamings")}"
+  mine = "{by_hand} {if is_finished { "finished" } else { "so far" }}"
+  expect screen.counts("your steps") == mine
   screen.tick()
-  expect screen.counts(strategy.title) == by_hand
+  expect screen.counts(strategy.title) == mine.replace("so far", "stopped, not finished")
   _ = screen.press("rf")
-  expect screen.counts("your steps") == by_hand
+  expect screen.counts("your steps") == mine
 }
 
 test "a term that outgrows the limit is reported as such, and never as finished" {
@@ -751,7 +775,7 @@ fn Screen.expect_step_in_view(edit self) {
   shown = @terms().join(" ").words().list().join(" ")
   expect shown.contains(preview(next, place).explanation)
   expect labels(now.term, @app.library).all(label => shown.contains("= {label}"))
-  expect shown.contains("Stopped:") == (now.move is :run(_, _))
+  expect shown.contains("Stopped:") == (now.move is :run(_, outcome) and outcome is not :stopped)
   expect shown.contains("This is the same term") == (now.repeats is not none)
   for section in [@section("Now", "Next"), @section("Next", "Steps")] {
     expect section.any(line => is_signs(line.replace("┃", "")))

@@ -115,11 +115,17 @@ pub fn Trail.follow(edit self, strategy: Strategy) {
 }
 
 // Moves the selection to the right by that many redexes, and round from the last to the first.
+// From a stop, one to the right is the first redex, and one to the left is the last.
 pub fn Trail.move_selection(edit self, by: Int) {
   claim @has_the_steps_of(old self) and @strategy == old @strategy
 
-  place = @now.selected else return
-  number = (redex_number(@now.term, place) + by).floor_mod(redex_count(@now.term))
+  if by == 0 or @now.is_finished() { return }
+  from = match @now.selected {
+    some(place) => redex_number(@now.term, place)
+    none => if by > 0 { -1 } else { 0 }
+  }
+
+  number = (from + by).floor_mod(redex_count(@now.term))
   selected = numbered_redex(@now.term, number) else panic("a redex that was counted is missing")
   @now = Stage { ..@now, selected }
 }

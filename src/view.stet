@@ -146,7 +146,7 @@ fn term_box(name: Str, app: App, pieces: [Piece], room: Room) {
   first_marked = if rows.find_where(row => row.is_signs) is some(signs) { signs - 1 } else { 0 }
   is_new = ui.after(name, 0s)
   now = app.trail.now
-  pick = if now.selected is some(place) { redex_number(now.term, place) } else { 0 }
+  pick = if now.selected is some(place) { redex_number(now.term, place) } else { -1 }
   showing = "{app.source.text} {app.trail.stage_count()} {pick} {first_marked}"
   has_moved = ui.has_changed(name, showing)
   if is_new or has_moved { ui.scroll_to(name, first_marked) }

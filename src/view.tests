@@ -771,8 +771,9 @@ test "a new pick is brought into view, though it's on the same row as the last" 
 // The explanation and the remarks are whole, and both terms show where their marks begin.
 fn Screen.expect_step_in_view(edit self) {
   now = copy @app.trail.now
-  (some(place), some(next)) = (now.selected, now.next_step()) else return
   shown = @terms().join(" ").words().list().join(" ")
+  expect shown.contains("← →, o or i go on.") == (now.selected is none and not now.is_finished())
+  (some(place), some(next)) = (now.selected, now.next_step()) else return
   expect shown.contains(preview(next, place).explanation)
   expect labels(now.term, @app.library).all(label => shown.contains("= {label}"))
   expect shown.contains("Stopped:") == (now.move is :run(_, outcome) and outcome is not :stopped)
@@ -870,4 +871,135 @@ test "a name in the title or a list is flagged just when it would now be read as
   _ = screen.press(escape)
   defined = screen.press("d")
   for _, typed in definitions { expect defined.contains("│ {screen.expected_line(typed)} ") }
+}
+
+// Each strategy's substitutions and outcome, in the order of the rows.
+fn Screen.outcomes(edit self) -> List<Text> {
+  Strategy.all.map(strategy => {
+    counts = @counts(strategy.title)
+    words = counts.words().list()
+    "{words[0]} {words[4..].join(" ")}"
+  })
+}
+
+fn stopped(substitutions: Int) -> Text { "{substitutions} stopped, not finished" }
+
+test "call-by-value stops short of a sum, and outermost-first goes on from there" {
+  var screen = Screen.new("plus 2 3")
+  expect screen.settle().contains("Strategies · quickest: outermost-first, innermost-first\n")
+  expect screen.outcomes() == ["6 finished", "6 finished", stopped(2), stopped(2)]
+
+  expect screen.press("v{"\r".repeat(5)} f").contains("""
+     Now · stopped
+     λf.λx.2 f (3 f x)
+     call-by-value stops here, but 2 reductions remain. ← →, o or i go on.
+     Steps
+    """)
+  expect screen.counts("your steps") == "2 substitutions 0 renamings so far"
+  expect screen.press("of").contains(" = 5\n Finished")
+  expect screen.counts("your steps") == "6 substitutions 0 renamings finished"
+}
+
+test "a pick is named for my strategy, or else for the first that picks it" {
+  var screen = Screen.new("(λx. I x) (I y)")
+  expect screen.press("b").contains("reduction 1 of 3, call-by-name's pick")
+  expect screen.press("v").contains("reduction 3 of 3, call-by-value's pick")
+  expect screen.press(left).contains("reduction 2 of 3, innermost-first's pick")
+  expect screen.press(left).contains("reduction 1 of 3, outermost-first's pick")
+  expect screen.settle().contains("Strategies · all four tie\n")
+  expect screen.outcomes().all(outcome => outcome == "3 finished")
+}
+
+test "call-by-value loops on an unused argument, unless a λ holds it back" {
+  var screen = Screen.new("K I omega")
+  _ = screen.settle()
+  expect screen.outcomes() == ["2 finished", "2 loops for ever", "2 finished", "2 loops for ever"]
+  expect screen.press("vf").contains("Stopped: call-by-value loops for ever.")
+
+  screen = Screen.new("K I (λz. omega)")
+  expect screen.settle().contains("· quickest: outermost-first, call-by-name, call-by-value\n")
+  expect screen.outcomes() == ["2 finished", "2 loops for ever", "2 finished", "2 finished"]
+}
+
+test "I can go on from a stop with my own pick, and a restart brings the stop back" {
+  var screen = Screen.new("x (I y)")
+  expect screen.settle().contains("· quickest: outermost-first, innermost-first, call-by-value\n")
+  expect screen.outcomes() == ["1 finished", "1 finished", stopped(0), "1 finished"]
+
+  stop = screen.press("b")
+  expect stop.contains("call-by-name stops here, but 1 reduction remains.")
+  expect screen.press(each("\r", " ", "f", "{right}f", "{left}b")) == stop
+  expect screen.press("{right}\r").contains(" Now · finished\n x y\n Finished")
+  expect screen.press("r") == stop
+}
+
+test "call-by-value renames, and passes an argument such as y z as it is" {
+  var screen = Screen.new("(λx y. x y x) (y z)")
+  expect screen.press("v\r").contains(" 1 rename y→y1")
+  expect screen.press("\r").contains(" Now · finished\n λy1.y z y1 (y z)\n Finished")
+  _ = screen.settle()
+  expect screen.counts(each(Strategy.all).title) == "1 substitution 1 renaming finished"
+}
+
+test "a loop inside a λ is a stop for two strategies, and none finishes" {
+  var screen = Screen.new("λz. omega")
+  expect screen.settle().contains("Strategies · none finished\n")
+  expect screen.outcomes() == ["1 loops for ever", "1 loops for ever", stopped(0), stopped(0)]
+}
+
+test "call-by-value ends a recursion that's written for it" {
+  var screen = Screen.new("x")
+  _ = screen.press("tZ = λf. (λx. f (λv. x x v)) (λx. f (λv. x x v))\r")
+  _ = screen.press("fact = Z (λself n. iszero n (λu. 1) (λu. times n (self (pred n))) I)\r")
+  shown = screen.press("fact 2\rvf")
+  expect shown.contains("call-by-value stops here, but 5 reductions remain.")
+  expect shown.contains(" 61 ⋯ by value   λ") and not shown.contains("Stopped:")
+  screen.tick()
+  expect screen.outcomes()[2..] == [stopped(13), stopped(61)]
+
+  expect screen.press("of").contains(" = 2\n Finished")
+  expect screen.counts("your steps").starts_with("88 substitutions")
+  _ = screen.press("u")
+  expect screen.counts("your steps") == "61 substitutions 0 renamings so far"
+}
+
+test "from a stop, the arrows select either end, and my pick lasts until its substitution" {
+  var screen = Screen.new("λz. g (I a) (I b) (K y)")
+  key = each("b", "v")
+  expect screen.press(key + right).contains("reduction 1 of 3, outermost-first's pick")
+  expect screen.press(key + left).contains("reduction 3 of 3, your own pick")
+  expect screen.press("\r").contains("reduction 3 of 3, your own pick")
+  expect screen.press("\r\r\r").contains("stops here, but 2 reductions remain.")
+  expect screen.counts("your steps") == "1 substitution 1 renaming so far"
+  expect screen.press("u").contains("reduction 3 of 3, your own pick")
+}
+
+test "an undo brings back the old pick, and keeps a strategy that would stop there" {
+  var screen = Screen.new("g (I a) (I b)")
+  shown = screen.press("\rbu")
+  expect shown.contains("1 of 2, outermost-first's pick") and shown.contains("▸call-by-name")
+}
+
+test "a stop shows the term's labels and remarks, and a term can open on one" {
+  var screen = Screen.new("x")
+  expect screen.press("btheld = λz. omega\rheld\r").contains(" = held\n call-by-name stops here")
+  expect screen.press("{right}\r")
+    .contains(" = held\n This is the same term as at step 0.\n call-by-name stops here")
+}
+
+test "the first pick after a stop is brought into view" {
+  var screen = Screen.new("top (I a) {"filler ".repeat(200)}")
+  expect not screen.press("b" + down.repeat(5)).contains("\n top (I a)")
+  expect screen.press(right).contains("((λx.x) a)")
+}
+
+test "a strategy that runs on keeps no other row waiting, and Esc ends its run" {
+  var screen = Screen.new("Y g")
+  screen.tick()
+  expect screen.counts("outermost-first").ends_with("still going")
+  expect screen.outcomes()[2] == stopped(2)
+
+  expect screen.press("vf").contains("Finishing call-by-value")
+  shown = screen.press(escape)
+  expect shown.contains(" Next · substitution") and not shown.contains("stops here")
 }

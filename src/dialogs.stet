@@ -73,8 +73,9 @@ fn source_line(library: Library, source: Source) {
 
 const help_text = """
   Enter, Space  take the step shown under Next    u  undo      r  restart
-  ← →           pick a reduction yourself         f  finish by the strategy
+  ← →           pick a reduction yourself         f  run to a finish or stop
   o, i          follow outermost- or innermost-first
+  b, v          follow call-by-name or call-by-value
   ↑ ↓           scroll a long term       PgUp PgDn  scroll the steps
   n             spell out every name, or use names again
   t  type a term or a definition     l  list terms     d  list definitions
@@ -87,6 +88,10 @@ const help_text = """
 
   Outermost-first takes the leftmost reduction that's inside no other.
   Innermost-first takes the leftmost one that has no other inside it.
+  Call-by-name takes the one that's inside no λ and no argument.
+  Call-by-value is innermost-first, but ignores every reduction inside a λ.
+  These two stop when they have no pick, though reductions remain. A term
+  is finished only when none remains. From a stop, ← →, o or i go on.
   """
 
 fn help(edit app: App) {

@@ -1003,3 +1003,24 @@ test "a strategy that runs on keeps no other row waiting, and Esc ends its run" 
   shown = screen.press(escape)
   expect shown.contains(" Next · substitution") and not shown.contains("stops here")
 }
+
+test "the help explains call-by-name, call-by-value and stopping, and all of it fits" {
+  var screen = Screen.new("x")
+  shown = screen.press("?")
+  expect shown.contains("b, v          follow call-by-name or call-by-value")
+  expect shown.contains("Call-by-name takes") and shown.contains("Call-by-value is")
+  expect shown.contains("is finished only when none remains. From a stop, ← →, o or i go on.")
+  expect shown.contains("close") and not shown.contains("…")
+}
+
+test "at 80 by 24, the rows and the keys fit below any term, with a line of Steps" {
+  var screen = Screen.new(each(Start.all).text())
+  shown = screen.press(each("", "\r", "nf", "b\r", "bf", "nvf"))
+  expect shown.trim_end().lines().last_items(7).map(line => line.words().first()?.trim_prefix("▸"))
+    == ["outermost-first", "innermost-first", "call-by-name", "call-by-value", "your", "Enter", "r"]
+  expect shown.contains("""
+     Enter step  ←→ pick  o outermost  i innermost  b by name  v by value  f finish
+     r restart  u undo  t type a term  l list terms  d definitions  ? help  q quit
+    """)
+  expect screen.steps_after("").last() == screen.app.trail.now.tally.steps()
+}

@@ -27,7 +27,7 @@
 - There are 12 colors. A binder has a color of its own, which it keeps when it's copied or renamed. It borrows a spare one only while it's inside another λ of that color. λs that are inside one another never share a color, unless more than 12 are.
 - A strategy is said never to finish only when it has come back to the same term. One that ends at a limit is reported as such, since it might have finished later.
 - The strategies are compared from the start of the term, by substitutions. Renamings are counted apart, and don't decide which is quickest.
-- The verdict names every strategy that finished in the fewest substitutions, or says "all four tie" or "none finished". It says "still counting" only while a strategy that's still going could win or tie, to judge by its own count and whether its term has a reduction left. The strategies take turns, and keys work meanwhile.
+- The verdict names every strategy that finished in the fewest substitutions, or says "all four tie" or "none finished". It says "still counting" only while a strategy that's still going could win or tie, to judge by its own count and whether its term has a reduction left. The strategies take turns, and keys work meanwhile. They go on counting during a run, more slowly.
 - Where the strategy that I follow would pick but has stopped, nothing is selected, and Enter, Space and f take no step. → selects the first reduction, and ← the last. My own pick stays selected through its renamings, and after its substitution the strategy picks or stops again.
 - Now's heading names the strategy that I follow if it picks the selected reduction, or else the first that does in the order of the rows. It names none if there's only one reduction.
 - An undo brings back the old pick, and keeps the strategy that I chose last, even one that would stop there.

@@ -74,13 +74,14 @@ pub fn App.stop_run(edit self) {
 
 pub fn App.has_work(self) -> Bool { @run is not none or @comparison.is_running() }
 
-// Does a little of the work that goes on in the background. A run comes first, since the student is
-// waiting for it.
+// Does a little of the work that goes on in the background. A run gets most of it, since the
+// student is waiting for it, but the rows don't have to wait for its end.
 pub fn App.work(edit self) {
   if edit @run is some(attempt) {
     attempt.advance(work_budget)
-    if attempt.outcome is not :running { @stop_run() }
+    if attempt.outcome is :running { @comparison.advance(work_budget / 10) } else { @stop_run() }
   } else {
-    @comparison.advance(work_budget)
+    // Keys wait for no more than two budgets, however many strategies are going.
+    @comparison.advance(2 * work_budget / max(@comparison.running_count(), 2))
   }
 }

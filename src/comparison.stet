@@ -9,7 +9,11 @@ pub fn Comparison.new(start: Term) -> Comparison {
   Comparison { attempts: Strategy.all.map(strategy => Attempt.new(strategy, start)) }
 }
 
-pub fn Comparison.is_running(self) -> Bool { @attempts.any(attempt => attempt.outcome is :running) }
+pub fn Comparison.running_count(self) -> Size {
+  @attempts.count(attempt => attempt.outcome is :running)
+}
+
+pub fn Comparison.is_running(self) -> Bool { @running_count() > 0 }
 
 pub fn Comparison.advance(edit self, budget: Int) {
   for edit attempt in @attempts { attempt.advance(budget) }

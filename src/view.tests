@@ -1004,6 +1004,13 @@ test "a strategy that runs on keeps no other row waiting, and Esc ends its run" 
   expect shown.contains(" Next · substitution") and not shown.contains("stops here")
 }
 
+test "a long run doesn't keep the rows waiting either" {
+  var screen = Screen.new("Y g")
+  _ = screen.press("f")
+  screen.tick()
+  expect screen.app.run is not none and screen.outcomes()[2] == stopped(2)
+}
+
 test "the help explains call-by-name, call-by-value and stopping, and all of it fits" {
   var screen = Screen.new("x")
   shown = screen.press("?")

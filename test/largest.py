@@ -76,15 +76,22 @@ for title, text in FILES.items():
     child, terminal = start(text)
     output = read_until(terminal, b"Strategies")
     time.sleep(0.2)  # This gives the strategies a turn.
-    os.write(terminal, b"\r\r\x1b[D\rin\r\x1b[5~\x1b[6~uq")
+    os.write(terminal, b"\r\r\x1b[D\rin\r\x1b[5~\x1b[6~ub\r\x1b[D\rrv\r\x1b[C\rq")
     expect_clean_end(child, terminal, output)
 
-# Outermost-first would take over 250,000 substitutions here, with no loop and no large term.
-print("the longest run", flush=True)
-child, terminal = start("17 2 I a")
-output = read_until(terminal, b"Strategies")
-os.write(terminal, b"f")
-output += read_until(terminal, b"Stopped: outermost-first gave up at 100,000.", seconds=120)
-assert b"Finished" not in output
-os.write(terminal, b"q")
-expect_clean_end(child, terminal, output)
+# Each would take over 250,000 substitutions here, with no loop and no large term.
+LONGEST_RUNS = [
+    (b"o", b"outermost-first", "17 2 I a"),
+    (b"b", b"call-by-name", "17 2 I a"),
+    (b"v", b"call-by-value", "17 (λn x. 2 n x) I a"),
+]
+
+for key, strategy, text in LONGEST_RUNS:
+    print("the longest run by", strategy.decode(), flush=True)
+    child, terminal = start(text)
+    output = read_until(terminal, b"Strategies")
+    os.write(terminal, key + b"f")
+    output += read_until(terminal, b"Stopped: " + strategy + b" gave up at 100,000.", seconds=120)
+    assert b"Finished" not in output and b"stops here" not in output
+    os.write(terminal, b"q")
+    expect_clean_end(child, terminal, output)

@@ -3,7 +3,7 @@ import ./course { coming_back_never_ends, is_on_course, never_finishes, shape_af
 import ./same { is_same }
 import ./shape { shape }
 import ./step { Tally }
-import ./strategy { Strategy, is_finished, redex_count }
+import ./strategy { Strategy, has_no_redex, is_finished }
 import ./term { Term, max_parts, part_count, size_of }
 
 pub const max_substitutions = 100_000
@@ -31,6 +31,7 @@ pub type Attempt {
   claim if @outcome is :finished { is_finished(@term) }
   claim if @outcome is :stopped | :too_large | :gave_up { not is_finished(@term) }
   claim if @outcome is :stopped { @strategy.reaches_no_redex(@term) }
+  claim if @strategy.reaches_no_redex(@start) { @tally == Tally {} and @term == @start }
   // The term and the counts are what a student would get by hand, and what the textbook would.
   claim is_on_course(@strategy, @start, @term, @tally)
   claim shape_after(@strategy, shape(@start), @tally.substitutions) == shape(@term)
@@ -59,7 +60,7 @@ pub fn Attempt.new(strategy: Strategy, start: Term, limit: Int = max_substitutio
 pub fn Attempt.may_yet_finish_within(self, substitutions: Int) -> Bool {
   if @outcome is not :running { return false }
   @tally.substitutions < substitutions
-    or (@tally.substitutions == substitutions and redex_count(@term) == 0)
+    or (@tally.substitutions == substitutions and has_no_redex(@term))
 }
 
 spec fn Attempt.step_count(self) -> Int { @tally.substitutions + @tally.renamings }
@@ -79,7 +80,7 @@ fn Attempt.take_step(edit self) -> Int {
   require @outcome is :running
 
   next = @strategy.next_step(@term) else {
-    @outcome = if redex_count(@term) == 0 { :finished } else { :stopped }
+    @outcome = if has_no_redex(@term) { :finished } else { :stopped }
     return 0
   }
 

@@ -74,9 +74,9 @@ pub fn Strategy.choose(self, term: Term) -> Place? {
   claim result == @pick(shape(term))
 
   prove every place: Place {
-    if is_redex_at(term, place) { has_redex(term) }
+    if is_redex_at(term, place) and @reaches(place) { @pick(shape(term)) is not none }
   } by {
-    a_redex_is_noticed(term, place)
+    the_pick_is_preferred(self, term, place)
   }
 
   match self {
@@ -90,7 +90,7 @@ pub fn Strategy.choose(self, term: Term) -> Place? {
 pub fn Strategy.next_step(self, term: Term) -> Step? { step(term, try @choose(term)) }
 
 fn outermost(term: Term) -> Place? {
-  claim if result is some(place) { is_redex_at(term, place) } else { not has_redex(term) }
+  claim if result is some(place) { is_redex_at(term, place) }
   claim result == Strategy.outermost.pick(shape(term))
 
   match term {
@@ -105,7 +105,7 @@ fn outermost(term: Term) -> Place? {
 }
 
 fn innermost(term: Term) -> Place? {
-  claim if result is some(place) { is_redex_at(term, place) } else { not has_redex(term) }
+  claim if result is some(place) { is_redex_at(term, place) }
   claim result == Strategy.innermost.pick(shape(term))
 
   match term {
@@ -120,6 +120,9 @@ fn innermost(term: Term) -> Place? {
 }
 
 fn by_name(term: Term) -> Place? {
+  claim if result is some(place) { is_redex_at(term, place) and Strategy.by_name.reaches(place) }
+  claim result == Strategy.by_name.pick(shape(term))
+
   match term {
     :variable(_) | :function(_, _) => none
     :call(:function(_, _), _) => :here
@@ -128,6 +131,12 @@ fn by_name(term: Term) -> Place? {
 }
 
 fn by_value(term: Term) -> Place? {
+  claim if result is some(place) {
+    is_redex_at(term, place) and Strategy.by_value.reaches(place)
+  }
+
+  claim result == Strategy.by_value.pick(shape(term))
+
   :call(left, right) = term else return none
   if by_value(left) is some(place) { return :left(place) }
   if by_value(right) is some(place) { return :right(place) }
@@ -135,6 +144,12 @@ fn by_value(term: Term) -> Place? {
 }
 
 fn is_redex(term: Term) -> Bool { term is :call(:function(_, _), _) }
+
+pub fn has_no_redex(term: Term) -> Bool {
+  claim result == is_finished(term)
+
+  Strategy.outermost.choose(term) is none
+}
 
 pub fn redex_count(term: Term) -> Int {
   match term {
@@ -180,18 +195,6 @@ fn skip_redexes(term: Term, edit to_skip: Int) -> Place? {
 
 fn own_count(term: Term) -> Int {
   if is_redex(term) { 1 } else { 0 }
-}
-
-spec fn has_redex(term: Term) -> Bool {
-  match term {
-    :variable(_) => false
-    :function(_, body) => has_redex(body)
-    :call(left, right) => left is :function(_, _) or has_redex(left) or has_redex(right)
-  }
-}
-
-proof fn a_redex_is_noticed(term: Term, place: Place) {
-  claim if is_redex_at(term, place) { has_redex(term) }
 }
 
 proof fn binding_moves_no_pick(strategy: Strategy, whole: Shape, name: Text, depth: Int) {

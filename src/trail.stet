@@ -5,7 +5,9 @@ import ./place { Place }
 import ./same { is_same }
 import ./shape { shape }
 import ./step { Step, Tally, step }
-import ./strategy { Strategy, is_finished, is_redex_at, numbered_redex, redex_count, redex_number }
+import ./strategy {
+  Strategy, has_no_redex, is_finished, is_redex_at, numbered_redex, redex_count, redex_number,
+}
 import ./term { Term, max_parts, part_count, size_of }
 
 // How a stage was reached. A `run` is all the steps of an Attempt at once.
@@ -26,7 +28,7 @@ pub type Stage {
 pub fn Stage.is_finished(self) -> Bool {
   claim result == is_finished(@term)
 
-  @selected is none and redex_count(@term) == 0
+  @selected is none and has_no_redex(@term)
 }
 
 // This is both the step that's shown and the one that `Trail.take_step` takes.
@@ -61,6 +63,9 @@ pub type Trail {
   // This makes the selection after each substitution.
   pub readonly strategy: Strategy,
 }
+  // A redex is selected unless the strategy's rule leaves it none, even after an undo.
+  claim if @now.selected is none { @strategy.reaches_no_redex(@now.term) }
+  claim every stage in @earlier { stage.selected is not none }
 
 pub fn Trail.new(start: Term, strategy: Strategy) -> Trail {
   claim result.now.term == start and result.now.tally == Tally {} and result.earlier.is_empty()
@@ -169,7 +174,7 @@ pub fn Trail.take_step(edit self) {
 
 // Adds the steps of an attempt that began at the current term, and selects the strategy's pick.
 pub fn Trail.take_run(edit self, attempt: Attempt) {
-  require attempt.start == @now.term
+  require attempt.start == @now.term, attempt.strategy == @strategy
   claim @now.is_led_by(@strategy)
   claim if attempt.tally.steps() == 0 {
     @has_the_steps_of(old self) and @strategy == old @strategy
@@ -183,7 +188,7 @@ pub fn Trail.take_run(edit self, attempt: Attempt) {
   }
 
   // A run that stops at the size limit leaves the student looking at the step that was refused.
-  claim if attempt.outcome is :too_large and attempt.strategy == @strategy {
+  claim if attempt.outcome is :too_large {
     @now.next_step() is some(next) and size_of(next.after) > max_parts
   }
 
@@ -206,6 +211,7 @@ pub fn Trail.restart(edit self) {
 }
 
 fn Trail.arrive(edit self, term: Term, move: Move, tally: Tally) {
+  proved require @now.selected is not none
   claim @extends(old self) and @now.term == term and @now.move == move and @now.tally == tally
   claim @now.is_led_by(@strategy) and @tells_of_repeats()
 
@@ -221,4 +227,9 @@ fn Trail.arrive(edit self, term: Term, move: Move, tally: Tally) {
   @push(Stage { term, selected: @strategy.choose(term), move, tally, repeats })
 }
 
-fn Trail.push(edit self, take stage: Stage) { @earlier.push(Frozen.of(replace(edit @now, stage))) }
+fn Trail.push(edit self, take stage: Stage) {
+  proved require @now.selected is not none
+  proved require if stage.selected is none { @strategy.reaches_no_redex(stage.term) }
+
+  @earlier.push(Frozen.of(replace(edit @now, stage)))
+}

@@ -1,6 +1,6 @@
 # Lambda Terms One Step Apart
 
-A full-screen terminal program for students of the lambda calculus. You pick the next substitution, or let outermost-first or innermost-first pick it. Before each step you see what it copies, what it throws away and which names have to change. Each variable has its binder's color, renaming is a step of its own, familiar results are labeled, and the strategies' step counts are compared.
+A full-screen terminal program for students of the lambda calculus. You pick the next substitution, or let one of four strategies pick it. Before each step you see what it copies, what it throws away and which names have to change. Each variable has its binder's color, renaming is a step of its own, familiar results are labeled, and the strategies' step counts are compared.
 
 ```text
 ━━ Now · the only reduction ━━━━━━━━━━━━━━━━━━━━━━━━━━━━━━━━━━━━━━━━━━━━━━━
@@ -24,7 +24,8 @@ A full-screen terminal program for students of the lambda calculus. You pick the
 | Enter or Space | Takes the step that's shown |
 | ← → | Picks another reduction |
 | o, i | Lets outermost-first or innermost-first pick |
-| f | Finishes the term by that strategy. Esc stops it |
+| b, v | Lets call-by-name or call-by-value pick |
+| f | Runs that strategy until it finishes the term or stops. Esc ends the run early |
 | u or Backspace, r | Undoes a step, or restarts |
 | n | Spells out every name, or uses names again |
 | t | Lets you type a term or a definition |
@@ -32,6 +33,18 @@ A full-screen terminal program for students of the lambda calculus. You pick the
 | ↑ ↓ | Scrolls a long term |
 | PgUp PgDn | Scrolls the steps |
 | ?, q | Explains the keys and the marks, or quits |
+
+## The strategies
+| Strategy | The reduction that it picks |
+|-|-|
+| Outermost-first | The leftmost that's inside no other |
+| Innermost-first | The leftmost that has no other inside it |
+| Call-by-name | The one that's inside no λ and no argument |
+| Call-by-value | Of those outside every λ, the leftmost that has none of the others inside it. So it works on the function, then on the argument, and then makes the call. An argument such as `y z` is passed as it is |
+
+A term is *finished* when no reduction remains anywhere inside it. A strategy has *stopped* when it has no pick, though reductions remain. Only the last two can stop: on `plus 2 3`, both stop at `λf.λx.2 f (3 f x)`. Nothing is selected there, and Enter, Space and f take no step. To go on, press → for the first reduction, ← for the last, or o or i.
+
+The screen has a row of counts for each strategy. Their heading names the quickest of those that finished, as soon as no other could win or tie.
 
 ## Writing terms
 Here is a mine.lam. Write `λ` or `\`. A name is made of ASCII letters, digits, `_` and `'`, and a number is a Church numeral. The definitions in [src/standard.lam](src/standard.lam) are always there.
@@ -54,32 +67,33 @@ These hold for every term, in any call that returns. Many of the proofs compare 
 - Two terms count as the same exactly when they differ only in their bound names.
 
 **The student's steps**
-- The student's term, or a strategy's, counts as finished only when no reduction remains anywhere inside it. Until then, the student always has a real reduction selected.
-- Taking a step gives the term of the selected reduction's next step, lists it as that kind of step, and counts it once. It does nothing only if the term is finished, or the next would pass the size limit. Drawing that step under Next is only tested.
-- After a run, the strategy's pick is selected. If the run stopped at the size limit, that's the step that was too large.
+- The student's term, or a strategy's, counts as finished only when no reduction remains anywhere inside it. Until then, the student has a real reduction selected, unless her strategy's rule leaves it none.
+- Taking a step gives the term of the selected reduction's next step, lists it as that kind of step, and counts it once. It does nothing only if nothing is selected, or the next term would pass the size limit. Drawing that step under Next is only tested.
+- After a run, the strategy's pick is selected, or nothing if it has none. If the run ended at the size limit, that's the step that was too large.
 - Picking a reduction or a strategy changes no term and no count. An undo brings back the term, the selection and the counts from before, and a restart the first term.
 - After a substitution or a run, the term is noted as a repeat exactly when it's the same term as one from fewer substitutions, and with such a step's number.
 
 **The strategies**
-- Outermost-first picks the leftmost reduction that's inside no other, and innermost-first the leftmost that has no other inside it.
-- A strategy's term and both of its counts are what the student gets by taking its picks one at a time from the same term. That the comparison starts both strategies from the student's first term is only tested.
+- Each strategy picks as the table above says, and has no pick only when its rule leaves it none. Call-by-name and call-by-value never pick inside a λ, nor call-by-name inside an argument. A strategy counts as stopped only if reductions remain and its rule allows none of them.
+- A strategy's term and both of its counts are what the student gets by taking its picks one at a time from the same term. That the comparison starts all four strategies from the student's first term is only tested.
 - If a strategy reports a loop, no number of its substitutions would finish the term. That a loop does get noticed is only tested.
-- Otherwise it stops short only at its limit of substitutions, or if the next term would pass the size limit. Each turn that it gets takes a bounded number of steps. That each step ends, and soon, is only tested.
+- Otherwise it's cut short only at its limit of substitutions, or if the next term would pass the size limit. Each turn that it gets takes a bounded number of steps. That each step ends, and soon, is only tested.
+- The quickest strategies are exactly those that finished in the fewest substitutions, so never one that stopped. They aren't named while one that's still going has a lower count. Waiting for a possible tie, and waiting no longer than needed, are only tested.
 
 **Labels**
 - A term is recognized as a number exactly when it's that Church numeral, and a definition's name is found for it only if it's that definition's term. That every such name is found, the labels of pairs, and putting the labels together are only tested.
 
 ## What's checked at run time
-- A run's steps are added only to the term that it began from.
+- A run's steps are added only to the term that it began from, under the same strategy.
 - A step is only taken where there's a reduction.
 
 ## What's only tested
 The proofs stop at the terms and the counts. Nothing is proved of how text becomes a term, what's drawn, or which key calls what.
 - Reading terms and files, and that a definition has no free variable that a λ could capture. Generated sessions define names, hide them and define them again, and every term that's written out has to read back as itself. In the title and the lists, just the names that have changed have to be flagged.
 - The marks, the number of copies, the explanations, the colors and the labels. These are compared with separate models, on every small term or on generated ones.
-- That the screen says what was worked out. Tests read Now, Next, Steps and the strategies' rows off it, and check that the term under Next becomes the term under Now, and when it says "Finished". Which strategy is called better is checked on examples.
+- That the screen says what was worked out. Tests read Now, Next, Steps and the strategies' rows off it, and check that the term under Next becomes the term under Now, and when it says "Finished" or "stops here". The wording of the verdict is checked on examples.
 - That each key does what the help says, which reduction ← and → move to, that a new step's marks and text are in view, that every step can be scrolled into view, and that scrolling leaves your term, selection and counts alone.
-- The values of the limits in NOTES.md, and that the largest terms and the longest run neither hang the program nor crash it.
+- The values of the limits in NOTES.md, and that the largest terms and the longest runs neither hang the program nor crash it.
 
 ## The code
 | In src/ | What it has |
@@ -87,7 +101,7 @@ The proofs stop at the terms and the counts. Nothing is proved of how text becom
 | term, place, names, shape, same | Terms, their parts, and when two are the same |
 | substitute, step, strategy | One step, and where to take it |
 | reduction, course | For proofs alone: what one substitution, or many, should give |
-| attempt, comparison, trail | A strategy's steps, both side by side, and the student's |
+| attempt, comparison, trail | A strategy's steps, all four side by side, and the student's |
 | parse, numeral, library, familiar | Definitions, numbers and labels |
 | marks, preview, layout, paint | Explaining a step, and writing a term out |
 | app, view, dialogs, main | The interface |

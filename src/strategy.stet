@@ -67,8 +67,6 @@ pub fn Strategy.choose(self, term: Term) -> Place? {
     if result is some(place) and is_redex_at(term, other) and @reaches(other) {
       other == place or @prefers(place, other)
     }
-  } by {
-    the_pick_is_preferred(self, term, other)
   }
 
   claim result == @pick(shape(term))

@@ -23,6 +23,9 @@ pub fn Comparison.advance(edit self, budget: Int) {
 // Renamings are left out of this, since they depend on how the term happens to be spelled.
 fn Comparison.quickest(self) -> List<Strategy>? {
   claim if not @is_running() { result is not none }
+  claim if result is some([]) {
+    every attempt in @attempts { attempt.outcome is not :finished | :running }
+  }
 
   // Only a strategy that left no reduction is named, so never one that stopped.
   claim if result is some(named) {

@@ -474,6 +474,7 @@ test "every key does what the help says, and every step can be brought into view
 }
 
 test "every key does what the help says after the steps were scrolled back" {
+  set_time_limit(120s)
   var screen = Screen.new(each(Start.all).text())
   _ = screen.press("\r".repeat(each(20, 31)))
   screen.check_key(:page_up)

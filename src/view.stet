@@ -119,7 +119,7 @@ fn remarks_on(app: App) -> List<Run> {
   }
 
   if app.trail.now.move is :run(strategy, outcome) and outcome is :loops | :too_large | :gave_up {
-    text = "Stopped: {strategy.title} {outcome_text(outcome)}."
+    text = "The run ended: {strategy.title} {outcome_text(outcome)}."
     remarks.push(Run { text, style: warning })
   }
 

@@ -280,9 +280,19 @@ test "f finishes the term, and one undo takes that back" {
 test "f says why a strategy didn't finish" {
   var screen = Screen.new("K I omega")
   shown = screen.press("if")
-  expect shown.contains("Stopped: innermost-first loops for ever.")
+  expect shown.contains("The run ended: innermost-first loops for ever.")
   expect not shown.contains("Finished")
   expect screen.press("of").contains(" = I\n Finished")
+}
+
+test "a run that loops or meets a limit is said to have ended, and not to have stopped" {
+  var screen = Screen.new("omega")
+  expect screen.press("f").contains("\n The run ended: outermost-first loops for ever.\n")
+
+  screen = Screen.new("factorial 3")
+  _ = screen.press("vf")
+  while screen.app.run is not none { screen.tick() }
+  expect screen.press("").contains("\n The run ended: call-by-value grew past 20,000 parts.\n")
 }
 
 test "Esc stops a long run, and keeps its steps" {
@@ -709,7 +719,7 @@ test "a term that outgrows the limit is reported as such, and never as finished"
   var screen = Screen.new("(λx. x x x) (λx. x x x 1000)")
   _ = screen.press("f")
   shown = screen.settle()
-  expect shown.contains("Stopped: outermost-first grew past 20,000 parts.")
+  expect shown.contains("The run ended: outermost-first grew past 20,000 parts.")
   expect shown.contains("Strategies · none finished") and not shown.contains("Finished")
   for strategy in Strategy.all {
     expect screen.counts(strategy.title).ends_with("grew past 20,000 parts")
@@ -777,7 +787,8 @@ fn Screen.expect_step_in_view(edit self) {
   (some(place), some(next)) = (now.selected, now.next_step()) else return
   expect shown.contains(preview(next, place).explanation)
   expect labels(now.term, @app.library).all(label => shown.contains("= {label}"))
-  expect shown.contains("Stopped:") == (now.move is :run(_, outcome) and outcome is not :stopped)
+  expect shown.contains("The run ended:")
+    == (now.move is :run(_, outcome) and outcome is not :stopped)
   expect shown.contains("This is the same term") == (now.repeats is not none)
   for section in [@section("Now", "Next"), @section("Next", "Steps")] {
     expect section.any(line => is_signs(line.replace("┃", "")))
@@ -915,7 +926,7 @@ test "call-by-value loops on an unused argument, unless a λ holds it back" {
   var screen = Screen.new("K I omega")
   _ = screen.settle()
   expect screen.outcomes() == ["2 finished", "2 loops for ever", "2 finished", "2 loops for ever"]
-  expect screen.press("vf").contains("Stopped: call-by-value loops for ever.")
+  expect screen.press("vf").contains("The run ended: call-by-value loops for ever.")
 
   screen = Screen.new("K I (λz. omega)")
   expect screen.settle().contains("· quickest: outermost-first, call-by-name, call-by-value\n")
@@ -954,7 +965,7 @@ test "call-by-value ends a recursion that's written for it" {
   _ = screen.press("fact = Z (λself n. iszero n (λu. 1) (λu. times n (self (pred n))) I)\r")
   shown = screen.press("fact 2\rvf")
   expect shown.contains("call-by-value stops here, but 5 reductions remain.")
-  expect shown.contains(" 61 ⋯ by value   λ") and not shown.contains("Stopped:")
+  expect shown.contains(" 61 ⋯ by value   λ") and not shown.contains("The run ended:")
   screen.tick()
   expect screen.outcomes()[2..] == [stopped(13), stopped(61)]
 

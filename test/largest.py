@@ -91,7 +91,8 @@ for key, strategy, text in LONGEST_RUNS:
     child, terminal = start(text)
     output = read_until(terminal, b"Strategies")
     os.write(terminal, key + b"f")
-    output += read_until(terminal, b"Stopped: " + strategy + b" gave up at 100,000.", seconds=120)
+    report = b"The run ended: " + strategy + b" gave up at 100,000."
+    output += read_until(terminal, report, seconds=120)
     assert b"Finished" not in output and b"stops here" not in output
     os.write(terminal, b"q")
     expect_clean_end(child, terminal, output)

@@ -1,11 +1,12 @@
 // One step of a reduction: a substitution, or a renaming that makes way for one.
+import ./clash { next_clash }
 import ./names { fresh_name, mentions }
 import ./place { Place, differs_only_at, part_at, part_of, with_part }
 import ./reduction { plugging_reduces, reduced_at }
 import ./shape { free_count, plug, shape }
 import ./substitute {
-  clash_count, first_clash, is_clash_at, is_filled_in, is_renamed_at, parts_mention_no_more,
-  remove_clash, substitute,
+  a_fresh_name_never_clashes, clash_count, first_clash, is_clash_at, is_filled_in, is_renamed_at,
+  parts_mention_no_more, remove_clash, substitute,
 }
 import ./term { Binder, Term, call, function }
 
@@ -19,8 +20,12 @@ pub type Action =
 
 pub data Step { redex: Redex, action: Action, after: Term }
 
-// Takes the next step for the redex at `place`.
-pub fn step(term: Term, place: Place) -> Step {
+// Takes the next step for the redex at `place`. A renaming makes up a name unless one is chosen.
+pub fn step(term: Term, place: Place, chosen_name: Text? = none) -> Step {
+  proved require if chosen_name is some(chosen) {
+    next_clash(term, place) is some(clash) and clash.allows(chosen)
+  }
+
   spec redex = result.redex
   spec name = redex.parameter.name
   spec argument = shape(redex.argument)
@@ -43,10 +48,10 @@ pub fn step(term: Term, place: Place) -> Step {
   }
 
   // It changes just the λ that it reports, which did clash, from the old name that it reports to
-  // the new one. That name was nowhere in the term.
+  // the new one. That's the chosen name, or else one that was nowhere in the term.
   claim if result.action is :renaming(binder, from, to) {
     is_clash_at(redex.body, binder, name, argument)
-      and not mentions(term, to)
+      and (if chosen_name is some(chosen) { to == chosen } else { not mentions(term, to) })
       and part_of(result.after, place) is some(:call(:function(_, body), _))
       and is_renamed_at(redex.body, body, binder, from, to)
   }
@@ -87,12 +92,14 @@ pub fn step(term: Term, place: Place) -> Step {
     return Step { redex: found, action: :substitution, after }
   }
 
-  some(:function(binder, _)) = part_at(body, clash) else panic("a clash is always at a λ")
-  fresh = fresh_name(term, binder.name)
-  proof parts_mention_no_more(term, place, fresh)
-  renamed = remove_clash(body, clash, parameter.name, given, fresh)
+  some(:function(binder, scope)) = part_at(body, clash) else panic("a clash is always at a λ")
+  new_name = chosen_name else fresh_name(term, binder.name)
+  proof parts_mention_no_more(term, place, new_name)
+  proof parts_mention_no_more(body, clash, new_name)
+  proof a_fresh_name_never_clashes(scope, binder.name, new_name)
+  renamed = remove_clash(body, clash, parameter.name, given, new_name)
   after = with_part(term, place, call(function(parameter, renamed), given))
-  Step { redex: found, action: :renaming(clash, binder.name, fresh), after }
+  Step { redex: found, action: :renaming(clash, binder.name, new_name), after }
 }
 
 // How many steps of each kind have been taken.

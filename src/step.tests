@@ -1,5 +1,5 @@
 import ./model { nameless, successors }
-import ./samples { Sketch, parse_term, small_terms, written }
+import ./samples { Letter, Sketch, parse_term, small_terms, written }
 
 // The terms on the way to substituting the redex at the top.
 fn steps_of(text: Str) -> List<Text> {
@@ -29,6 +29,12 @@ test "a new name doesn't clash in its turn" {
   expect steps_of("(λy1 y.y1 y) y").last() == "λy2.y y2"
 }
 
+test "a renaming gives the chosen name to one λ and its own variables" {
+  next = step(parse_term("(λx y.x y (λy.y) (λw.w)) y"), :here, "w")
+  expect next.action == Action.renaming(:here, "y", "w")
+  expect written(next.after) == "(λx.λw.x w (λy.y) (λw.w)) y"
+}
+
 // Substitution with no thought for clashes.
 fn careless(term: Term, name: Text, argument: Term) -> Term {
   match term {
@@ -47,7 +53,12 @@ fn check_against_model(body: Term, argument: Term) {
     is_needed = nameless(careless(next.redex.body, "x", argument)) != expected
     expect (next.action is not :substitution) == is_needed
     expect nameless(next.after) == if is_needed { nameless(current) } else { expected }
-    if not is_needed { return }
+    expect (next_clash(current, :here) is not none) == is_needed
+    clash = next_clash(current, :here) else return
+    for letter in Letter.all.filter(letter => clash.objection_to(letter.name) is none) {
+      expect nameless(step(current, :here, letter.name).after) == nameless(current)
+    }
+
     current = next.after
   }
 }

@@ -1,4 +1,5 @@
 // Substitution, and the renaming that has to come first if a name would clash.
+import ./clash { Clash }
 import ./names { free_names, mentions, use_count }
 import ./place { Place, differs_only_at, part_at, part_of, with_part }
 import ./shape { Shape, bind, free_count, plug, shape }
@@ -116,23 +117,22 @@ pub fn substitute(term: Term, name: Text, argument: Term) -> Term {
   }
 }
 
-// Gives the λ at `clash`, and the variables that it binds, a fresh name.
-pub fn remove_clash(term: Term, clash: Place, name: Text, argument: Term, fresh: Text) -> Term {
+// Gives the λ at `clash`, and the variables that it binds, the name `to`.
+pub fn remove_clash(term: Term, clash: Place, name: Text, argument: Term, to: Text) -> Term {
   proved require is_clash_at(term, clash, name, shape(argument))
-  proved require not mentions(term, fresh) and not mentions(argument, fresh) and fresh != name
+  proved require part_of(term, clash) is some(:function(binder, scope))
+    and Clash { name: binder.name, scope, argument }.allows(to)
   claim shape(result) == shape(term)
   claim clash_count(result, name, shape(argument)) == clash_count(term, name, shape(argument)) - 1
   claim part_of(term, clash) is some(:function(binder, _))
-    and is_renamed_at(term, result, clash, binder.name, fresh)
+    and is_renamed_at(term, result, clash, binder.name, to)
 
   some(:function(binder, body)) = part_at(term, clash) else panic("there's no λ to rename there")
-  proof parts_mention_no_more(term, clash, fresh)
-  proof a_fresh_name_never_clashes(body, binder.name, fresh)
-  proof renaming_keeps_the_shape(shape(body), binder.name, fresh, 0)
-  renamed_body = substitute(body, binder.name, :variable(fresh))
+  proof renaming_keeps_the_shape(shape(body), binder.name, to, 0)
+  renamed_body = substitute(body, binder.name, :variable(to))
   proof a_clash_is_a_function(term, clash, name, shape(argument))
-  proof respelling_keeps_clashes(body, renamed_body, binder.name, fresh, name, shape(argument))
-  renamed = function(Binder { ..binder, name: fresh }, renamed_body)
+  proof respelling_keeps_clashes(body, renamed_body, binder.name, to, name, shape(argument))
+  renamed = function(Binder { ..binder, name: to }, renamed_body)
   after = with_part(term, clash, renamed)
   proof one_clash_fewer(term, after, clash, name, shape(argument))
   after

@@ -28,9 +28,8 @@ proof fn renaming_keeps_the_shape(whole: Shape, name: Text, fresh: Text, depth: 
   claim bind(plug(whole, name, :free(fresh)), fresh, depth) == bind(whole, name, depth)
 }
 
-proof fn a_fresh_name_never_clashes(term: Term, name: Text, fresh: Text) {
-  require not mentions(term, fresh)
-  claim clash_count(term, name, :free(fresh)) == 0
+pub proof fn a_fresh_name_never_clashes(term: Term, name: Text, fresh: Text) {
+  claim if not mentions(term, fresh) { clash_count(term, name, :free(fresh)) == 0 }
 }
 
 pub proof fn parts_mention_no_more(term: Term, place: Place, name: Text) {

@@ -64,6 +64,7 @@ pub fn App.submit_draft(edit self) {
 }
 
 pub fn App.start_run(edit self) {
+  @trail.forget_name()
   @run = Attempt.new(@trail.strategy, @trail.now.term)
   @work()
 }

@@ -1,5 +1,6 @@
 // The steps that the student has taken from a term, and the redex that she has selected next.
 import ./attempt { Attempt, Outcome }
+import ./clash { Clash, Objection, next_clash }
 import ./course { is_on_course }
 import ./place { Place }
 import ./same { is_same }
@@ -17,6 +18,8 @@ pub type Stage {
   pub readonly term: Term,
   // This is none if the term is finished, or the strategy has stopped.
   pub readonly selected: Place?,
+  // The student's own name for the renaming that comes next.
+  pub readonly chosen_name: Text? = none,
   pub readonly move: Move,
   // All the steps since the start.
   pub readonly tally: Tally,
@@ -24,6 +27,7 @@ pub type Stage {
   pub readonly repeats: Int?,
 }
   claim if @selected is some(place) { is_redex_at(@term, place) }
+  claim if @chosen_name is some(name) { @next_clash() is some(clash) and clash.allows(name) }
 
 pub fn Stage.is_finished(self) -> Bool {
   claim result == is_finished(@term)
@@ -33,10 +37,17 @@ pub fn Stage.is_finished(self) -> Bool {
 
 // This is both the step that's shown and the one that `Trail.take_step` takes.
 pub fn Stage.next_step(self) -> Step? {
-  claim if @selected is some(place) { result == step(@term, place) } else { result is none }
+  claim if @selected is some(place) {
+    result == step(@term, place, @chosen_name)
+  } else {
+    result is none
+  }
 
-  step(@term, try @selected)
+  step(@term, try @selected, @chosen_name)
 }
+
+// This is none unless the next step is a renaming.
+pub fn Stage.next_clash(self) -> Clash? { next_clash(@term, try @selected) }
 
 // Whether this is the stage that `taken` leads to from `before`, and says so.
 spec fn Stage.follows(self, before: Stage, taken: Step) -> Bool {
@@ -52,9 +63,9 @@ spec fn Stage.comes_back_to(self, earlier: Stage) -> Bool {
   earlier.tally.substitutions < @tally.substitutions and shape(earlier.term) == shape(@term)
 }
 
-// Whether the strategy's pick is selected.
+// Whether the strategy's pick is selected, with the program's own name for any renaming.
 spec fn Stage.is_led_by(self, strategy: Strategy) -> Bool {
-  @selected == strategy.pick(shape(@term))
+  @selected == strategy.pick(shape(@term)) and @chosen_name is none
 }
 
 pub type Trail {
@@ -116,13 +127,14 @@ pub fn Trail.follow(edit self, strategy: Strategy) {
   claim @has_the_steps_of(old self)
 
   @strategy = strategy
-  @now = Stage { ..@now, selected: strategy.choose(@now.term) }
+  @now = Stage { ..@now, selected: strategy.choose(@now.term), chosen_name: none }
 }
 
 // Moves the selection to the right by that many redexes, and round from the last to the first.
 // From a stop, one to the right is the first redex, and one to the left is the last.
 pub fn Trail.move_selection(edit self, by: Int) {
   claim @has_the_steps_of(old self) and @strategy == old @strategy
+  claim if by != 0 { @now.chosen_name is none }
 
   if by == 0 or @now.is_finished() { return }
   from = match @now.selected {
@@ -132,14 +144,33 @@ pub fn Trail.move_selection(edit self, by: Int) {
 
   number = (from + by).floor_mod(redex_count(@now.term))
   selected = numbered_redex(@now.term, number) else panic("a redex that was counted is missing")
-  @now = Stage { ..@now, selected }
+  @now = Stage { ..@now, selected, chosen_name: none }
 }
+
+// Gives the renaming that comes next this name, or else returns why it can't have it.
+pub fn Trail.choose_name(edit self, name: Text) -> Objection? {
+  claim @has_the_steps_of(old self) and @strategy == old @strategy
+  claim @now.selected == old @now.selected
+  claim (old @now).next_clash() is some(clash) and (result is none) == clash.allows(name)
+  claim if result is none {
+    @now.next_step() is some(next) and next.action is :renaming(_, _, to) and to == name
+  } else {
+    self == old self
+  }
+
+  clash = @now.next_clash() else panic("there's no renaming to choose a name for")
+  objection = clash.objection_to(name)
+  if objection is none { @now = Stage { ..@now, chosen_name: name } }
+  objection
+}
+
+pub fn Trail.forget_name(edit self) { @now = Stage { ..@now, chosen_name: none } }
 
 // Does nothing if nothing is selected, or if the next term would be too large.
 pub fn Trail.take_step(edit self) {
   spec before = old @now
   claim if before.next_step() is some(next) and size_of(next.after) <= max_parts {
-    @extends(old self) and @now.follows(before, next)
+    @extends(old self) and @now.follows(before, next) and @now.chosen_name is none
   } else {
     self == old self
   }
@@ -167,8 +198,10 @@ pub fn Trail.take_step(edit self) {
     :substitution => @arrive(next.after, :substitution, tally)
 
     // The selection stays, so that the substitution that needed this comes next.
-    :renaming(_, from, to) =>
-      @push(Stage { ..@now, term: next.after, move: :renaming(from, to), tally, repeats: none })
+    :renaming(_, from, to) => {
+      move = Move.renaming(from, to)
+      @push(Stage { term: next.after, selected: @now.selected, move, tally, repeats: none })
+    }
   }
 }
 

@@ -24,6 +24,38 @@ test "the selection stays on a redex through its renaming" {
   expect trail.now.tally == Tally { substitutions: 1, renamings: 1 }
 }
 
+test "a chosen name is for one renaming, and comes back when that's undone" {
+  var trail = trail_of("(λx y z. x y z) (y z)")
+  expect trail.choose_name("a") is none and trail.stage_count() == 1
+  chosen = copy trail
+  trail.take_step()
+  expect trail.now.move == Move.renaming("y", "a")
+  trail.take_step()
+  expect trail.now.move == Move.renaming("z", "z1")
+  for _ in 0..2 { trail.undo() }
+  expect trail == chosen
+}
+
+test "a name that's refused leaves the one that was chosen before" {
+  var trail = trail_of("(λx y. x y) (y z)")
+  _ = trail.choose_name("a")
+  chosen = copy trail
+  expect trail.choose_name("z") == :still_clashes and trail == chosen
+}
+
+test "a name is forgotten at a new pick, even of the same redex" {
+  start = trail_of("(λx y. x y) y")
+  var trail = copy start
+  _ = trail.choose_name("a")
+  match each(0..3) {
+    0 => trail.move_selection(1)
+    1 => trail.follow(:outermost)
+    else => trail.restart()
+  }
+
+  expect trail == start
+}
+
 test "undo brings back the term, the count and the selection" {
   var trail = trail_of("f (I a) (I b)")
   trail.move_selection(1)

@@ -3,10 +3,11 @@ import ./attempt { Attempt }
 import ./comparison { Comparison }
 import ./layout { Notation }
 import ./library { Library, Source }
+import ./parse { mistake_in_name }
 import ./strategy { Strategy }
 import ./trail { Trail }
 
-pub type Dialog = prompt | exercises | definitions | help
+pub type Dialog = prompt | new_name | exercises | definitions | help
 
 // What came of the last thing that was typed.
 pub type Reply = defined(Text) | problem(Text)
@@ -23,6 +24,7 @@ pub type App {
   // The exercise that's highlighted in the list.
   pub listed: Size,
   pub draft: Text = "",
+  pub name_draft: Text = "",
   pub reply: Reply? = none,
 }
 
@@ -61,6 +63,25 @@ pub fn App.submit_draft(edit self) {
   @notation = Notation.new(@trail.stage(0).term, @library, @notation.uses_names)
   @draft.clear()
   @reply = :defined(name)
+}
+
+// Does nothing unless the next step is a renaming.
+pub fn App.ask_for_name(edit self) {
+  if @trail.now.next_clash() is none { return }
+  (@dialog, @name_draft, @reply) = (:new_name, "", none)
+}
+
+// Closes the prompt if the name will do, and otherwise says why it won't.
+pub fn App.submit_name(edit self) {
+  name: Text = @name_draft.trim()
+  if mistake_in_name(name) is some(mistake) {
+    @reply = :problem(mistake)
+  } else if @trail.choose_name(name) is some(objection) {
+    clash = @trail.now.next_clash() else panic("a name was refused for no renaming")
+    @reply = :problem(clash.explain(objection, name))
+  } else {
+    @dialog = none
+  }
 }
 
 pub fn App.start_run(edit self) {

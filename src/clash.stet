@@ -38,3 +38,13 @@ pub fn Clash.objection_to(self, new_name: Text) -> Objection? {
   if first_clash(@scope, @name, :variable(new_name)) is not none { return :is_captured }
   none
 }
+
+pub fn Clash.explain(self, objection: Objection, new_name: Str) -> Text {
+  match objection {
+    :still_clashes => "The argument has a free {new_name}, which λ{new_name} would capture."
+    :captures => "The body of λ{@name} already uses {new_name}, which λ{new_name} would capture. "
+      + "That would change the term."
+    :is_captured => "A λ{new_name} inside λ{@name} would capture a renamed {@name}. "
+      + "That would change the term."
+  }
+}

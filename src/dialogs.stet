@@ -1,7 +1,7 @@
 // The boxes that open over the main screen. While one is open, it takes every key.
 import extra/term_ui as ui
 import extra/tui { Run, Style }
-import ./app { App }
+import ./app { App, Reply }
 import ./library { Library, Source }
 
 const width: ui.Length = :fixed(80)
@@ -12,6 +12,7 @@ pub fn show(edit app: App) {
   match app.dialog {
     none => {}
     some(:prompt) => prompt(edit app)
+    some(:new_name) => new_name(edit app)
     some(:exercises) => exercises(edit app)
     some(:definitions) => definitions(edit app)
     some(:help) => help(edit app)
@@ -35,14 +36,26 @@ fn prompt(edit app: App) {
       app.submit_draft()
     }
 
-    match app.reply {
-      none => ui.label(`Type \ for λ, and Enter when you're done.`, style: Style { dim: true })
-      some(:defined(name)) => ui.text("Defined {name}.", style: Style { color: :green })
-      some(:problem(message)) => ui.text(message, style: Style { color: :red })
-    }
-
+    reply_or_hint(app.reply, `Type \ for λ, and Enter when you're done.`)
     close_on_escape(edit app)
   })
+}
+
+fn new_name(edit app: App) {
+  clash = app.trail.now.next_clash() else panic("a name is asked for only at a renaming")
+  ui.dialog("new name", "Choose a new name for λ{clash.name}", width: width, () => {
+    if ui.text_input("name", edit app.name_draft) { app.submit_name() }
+    reply_or_hint(app.reply, "Type the name, and Enter to see it under Next.")
+    close_on_escape(edit app)
+  })
+}
+
+fn reply_or_hint(reply: Reply?, hint: Str) {
+  match reply {
+    none => ui.label(hint, style: Style { dim: true })
+    some(:defined(name)) => ui.text("Defined {name}.", style: Style { color: :green })
+    some(:problem(message)) => ui.text(message, style: Style { color: :red })
+  }
 }
 
 fn exercises(edit app: App) {
@@ -74,6 +87,7 @@ fn source_line(library: Library, source: Source) {
 const help_text = """
   Enter, Space  take the step shown under Next    u  undo      r  restart
   ← →           pick a reduction yourself         f  run to a finish or stop
+  c             choose the new name, when Next shows a renaming
   o, i          follow outermost- or innermost-first
   b, v          follow call-by-name or call-by-value
   ↑ ↓           scroll a long term       PgUp PgDn  scroll the steps

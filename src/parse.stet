@@ -150,6 +150,25 @@ fn Parser.too_large(self) -> ParseError {
   @input.error("this term has more than {max_parts.with_commas()} parts")
 }
 
+// Says why the text couldn't be written after a λ as one parameter, or returns none if it could.
+pub fn mistake_in_name(text: Str) -> Text? {
+  if text.is_empty() {
+    return "A λ needs a name. Type one, or press Esc to leave it as it is."
+  }
+
+  if text.contains("λ") or text.has('\\') { return "Type just the name, without a λ." }
+  if text.has(' ') {
+    return "A name is one word. With a space in it, it would be read as two."
+  }
+
+  if not text.bytes.all(byte => name_chars.has(byte)) {
+    return "A name can have only the letters a to z and A to Z, digits, _ and '."
+  }
+
+  if is_name(text) { return none }
+  "A name begins with a letter or _. Digits alone would be read as a number."
+}
+
 fn is_name(word: Str) -> Bool {
   word.get(0) is some(first) and (first.is_letter() or first == '_')
 }

@@ -34,6 +34,28 @@ test "a term reads back as it was written" (sketch: Sketch) {
 
 test "any text is read or refused" (text: Text) { _ = problem(text) }
 
+test "a new name that isn't one name is refused, with the reason" {
+  expect mistake_in_name(each("y'", "_", "Quo_2")) is none
+  expect mistake_in_name("")?.starts_with("A λ needs a name.") == true
+  expect mistake_in_name(each("λa", `\a`)) == "Type just the name, without a λ."
+  expect mistake_in_name("a b")?.starts_with("A name is one word.") == true
+  expect mistake_in_name(each("a.", "a#b", "(a)", "é", "y′"))?.contains("only the letters") == true
+  expect mistake_in_name(each("2", "2a", "'a"))?.contains("begins with a letter") == true
+}
+
+fn is_read_as_parameter(text: Str) -> Bool {
+  term = parse_term("λ{text}.{text}") catch _ { return false }
+  term == function(Binder { name: text, serial: 0 }, :variable(text))
+}
+
+test "a new name is accepted just when a λ that's written with it reads back" {
+  chars = ["", "a", "Z", "2", "_", "'", " ", "\t", ".", "#", "=", "(", "λ", "\\", "é"]
+  first = each(chars)
+  for text in chars.flat_map(second => chars.map(third => "{first}{second}{third}")) {
+    expect (mistake_in_name(text) is none) == is_read_as_parameter(text)
+  }
+}
+
 fn with_identity(text: Str) -> Entry {
   identity = parse_entry("id = λx.x", Map(), 0)
   parse_entry(text, Map.of_pairs([("id", identity.parsed)]), identity.next_serial)

@@ -68,7 +68,8 @@ fn next_step(app: App, next: Step, place: Place, remarks: [Run], room: Room) {
   heading("Now", selection_text(app.trail, place))
   term_box("now", app, app.notation.pieces(now.term, shown.before), room)
   remark_rows(remarks)
-  heading("Next", if next.action is :substitution { "substitution" } else { "renaming" })
+  kind = if next.action is :substitution { "substitution" } else { "renaming, c chooses the name" }
+  heading("Next", kind)
   indented(() => ui.text(shown.explanation))
   if part_count(next.after) is none {
     message = "This step can't be taken: the term would have over {max_parts.with_commas()} parts."
@@ -256,6 +257,7 @@ fn handle_keys(edit app: App) {
   if ui.is_pressed(:down) { scroll_terms(2) }
   if ui.is_pressed(:page_up) { scroll_steps(-1) }
   if ui.is_pressed(:page_down) { scroll_steps(1) }
+  if ui.is_pressed(:char('c')) { app.ask_for_name() }
   if ui.is_pressed(:char('t')) { (app.dialog, app.reply) = (:prompt, none) }
   if ui.is_pressed(:char('l')) { app.dialog = :exercises }
   if ui.is_pressed(:char('d')) { app.dialog = :definitions }

@@ -74,7 +74,7 @@ test "a clash is shown, then renamed, and only then substituted" {
      Now · the only reduction
      (λx.λy.x y x) (y z)
      ─▲▲▲!!!▲─!─▲─ ═!═══
-     Next · renaming
+     Next · renaming, c chooses the name
      λy (!) would capture the argument's free y, so it's renamed y1 first.
      (λx.λy1.x y1 x) (y z)
      ─▲▲▲++++▲─++─▲─ ═════
@@ -1042,4 +1042,83 @@ test "at 80 by 24, the rows and the keys fit below any term, with a line of Step
      r restart  u undo  t type a term  l list terms  d definitions  ? help  q quit
     """)
   expect screen.steps_after("").last() == screen.app.trail.now.tally.steps()
+}
+
+fn Screen.choose(edit self, name: Str) -> Text { @press("c{name}\r") }
+
+const asking = "Choose a new name for λ"
+
+test "a name that I choose is shown under Next, and taken like any other renaming" {
+  var screen = Screen.new("(λx y. x y x) (y z)")
+  old_color = screen.read("Now").glyphs[4].color
+  expect screen.choose("y'").contains("""
+     Next · renaming, c chooses the name
+     λy (!) would capture the argument's free y, so it's renamed y' first.
+     (λx.λy'.x y' x) (y z)
+     ─▲▲▲++++▲─++─▲─ ═════
+    """)
+  marked = screen.read("Next").glyphs.filter(glyph => glyph.sign == '+')
+  expect marked.size == 6 and marked.all(glyph => glyph.color == old_color)
+  expect screen.counts("your steps") == "0 substitutions 0 renamings so far"
+
+  expect screen.press(each("\r", " ")).contains(" 1 rename y→y'  (λx.λy'.x y' x) (y z)")
+  expect screen.press("\r").contains(" Now · finished\n λy'.y z y' (y z)\n Finished")
+  expect screen.counts("your steps") == "1 substitution 1 renaming finished"
+}
+
+test "an answer that isn't accepted leaves the prompt open with a reason, and changes nothing" {
+  (answer, reason) = each(
+    ("2", "A name begins with a letter or _."),
+    ("a b", "A name is one word."),
+    (pasted("a\nb"), "A name is one word."),
+    ("λa", "Type just the name, without a λ."),
+    ("", "A λ needs a name."),
+    ("  ", "A λ needs a name."),
+    ("y", "The argument has a free y, which λy would capture."),
+    ("z", "The argument has a free z, which λz would capture."),
+    ("x", "The body of λy already uses x, which λx would capture."),
+  )
+  var screen = Screen.new("(λx y. x y x) (y z)")
+  before = screen.press("")
+  shown = screen.choose(answer)
+  expect shown.contains("{asking}y ") and shown.contains(reason)
+  expect screen.press(escape) == before and before.contains("(λx.λy1.x y1 x) (y z)")
+}
+
+test "a name that an inner λ would capture is refused, and the answer can be corrected" {
+  var screen = Screen.new("(λx y w. x y w) y")
+  expect screen.choose("w").contains("A λw inside λy would capture a renamed y.")
+  expect screen.press("'\r").contains("\n (λx.λw'.λw.x w' w) y\n")
+}
+
+test "the prompt takes every letter, drops spaces around a name, and opens empty each time" {
+  var screen = Screen.new("(λx y. x y x) (y z)")
+  empty = screen.press("c")
+  _ = screen.press("2\r")
+  _ = screen.press(escape)
+  chosen = screen.choose(" quo ")
+  expect chosen.contains("\n (λx.λquo.x quo x) (y z)\n") and not screen.session.has_quit()
+  expect screen.press("c").cut_text(asking).1 == empty.cut_text(asking).1
+  expect screen.press(escape) == chosen
+  expect screen.choose("b").contains("\n (λx.λb.x b x) (y z)\n")
+}
+
+test "c does nothing without a renaming, whether the term is going, stopped or finished" {
+  var screen = Screen.new(each("2 2", "λz. K y", "x"))
+  shown = screen.press("b")
+  expect screen.press("c") == shown and not shown.contains("c chooses")
+}
+
+test "the prompt for a name leaves alone what I'd typed at t's" {
+  var screen = Screen.new("K y")
+  _ = screen.press("t(half\r")
+  _ = screen.press(escape)
+  shown = screen.press("c")
+  expect not shown.contains("half") and not shown.contains("expected")
+  expect screen.press("a\rt").contains("│ (half ")
+}
+
+test "the help names c" {
+  var screen = Screen.new("x")
+  expect screen.press("?").contains("c             choose the new name")
 }

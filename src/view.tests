@@ -356,7 +356,7 @@ test "any keys on any screen leave it truthful about finishing" (
   }
 }
 
-// The keys that the help names. Those in the last four rows open a box.
+// The keys that the help names. Those in the last four rows open a box, as c does at a renaming.
 table HelpKey | typed: Str {
   enter       | "\r"
   space       | " "
@@ -374,6 +374,7 @@ table HelpKey | typed: Str {
   down        | down
   page_up     | page_up
   page_down   | page_down
+  new_name    | "c"
   prompt      | "t"
   exercises   | "l"
   definitions | "d"
@@ -412,12 +413,13 @@ fn trail_after(take trail: Trail, key: HelpKey) -> Trail {
     :by_name => trail.follow(:by_name)
     :by_value => trail.follow(:by_value)
     :finish => {
+      trail.forget_name()
       var attempt = Attempt.new(trail.strategy, trail.now.term)
       attempt.advance(Int.max_value())
       trail.take_run(attempt)
     }
     :names | :up | :down | :page_up | :page_down => {}
-    :prompt | :exercises | :definitions | :help => {}
+    :new_name | :prompt | :exercises | :definitions | :help => {}
   }
 
   trail
@@ -427,9 +429,10 @@ fn trail_after(take trail: Trail, key: HelpKey) -> Trail {
 fn Screen.check_key(edit self, key: HelpKey) {
   (trail, uses_names) = (copy @app.trail, @app.notation.uses_names)
   (terms, before) = (@terms(), @steps_after(""))
+  asks_for_name = key == :new_name and @press("").contains("c chooses the name")
   _ = @press(key.typed)
   while @app.run is not none { @tick() }
-  if key is :prompt | :exercises | :definitions | :help {
+  if asks_for_name or key is :prompt | :exercises | :definitions | :help {
     expect @app.dialog?.name == key.name
     for behind in [page_up, page_down, down, page_up, escape] { _ = @press(behind) }
   }
@@ -455,7 +458,8 @@ fn Screen.check_key(edit self, key: HelpKey) {
       expect if is_at_end { moved == 0 } else { 1 <= moved <= before.size }
     }
     :up | :down => expect after == before
-    :prompt | :exercises | :definitions | :help => expect after == before and @terms() == terms
+    :new_name | :prompt | :exercises | :definitions | :help =>
+      expect after == before and @terms() == terms
     :enter | :space | :finish if trail.now.selected is none => expect after == before
     else => {}
   }
@@ -1121,4 +1125,132 @@ test "the prompt for a name leaves alone what I'd typed at t's" {
 test "the help names c" {
   var screen = Screen.new("x")
   expect screen.press("?").contains("c             choose the new name")
+}
+
+// The name that Next's text gives to the λ, if it shows a renaming.
+fn Screen.offered_name(edit self) -> Text? {
+  shown = @press("")
+  try (try shown.cut_text("so it's renamed ").1).words().first()
+}
+
+test "an undo brings my name back, and a strategy's key or a run drops it" {
+  var screen = Screen.new("(λx y. x y x) (y z)")
+  chosen = screen.choose("a")
+  expect screen.press("\ru") == chosen and screen.offered_name() == "a"
+  _ = screen.press("o")
+  expect screen.offered_name() == "y1"
+
+  _ = screen.choose("a")
+  expect screen.press("f").contains(" Now · finished\n λy1.y z y1 (y z)\n")
+  _ = screen.press("u")
+  expect screen.offered_name() == "y1"
+}
+
+test "a name that I haven't used is forgotten at just the keys that pick, run or restart" {
+  key = each(HelpKey.all.filter(key => key is not :enter | :space))
+  var screen = Screen.new("(λx y. x y x) (y z)")
+  _ = screen.choose("a")
+  screen.check_key(key)
+  if key == :finish { _ = screen.press("u") }
+  forgets =
+    key is :left | :right | :outermost | :innermost | :by_name | :by_value | :finish | :restart
+  expect screen.offered_name() == if forgets { "y1" } else { "a" }
+}
+
+test "it's forgotten if I open a term or undo the step before, but not at a definition" {
+  var screen = Screen.new("I K y")
+  _ = screen.press("\r")
+  _ = screen.choose("a")
+  _ = screen.press("tid = I\r")
+  _ = screen.press(escape)
+  expect screen.offered_name() == "a"
+  _ = screen.press(each("u\r", "l\r\r", "tK y\r"))
+  expect screen.offered_name() == "y1"
+}
+
+test "my name is for one step, and the next renaming offers the program's own" {
+  var screen = Screen.new("(λx y z. x y z) (y z)")
+  _ = screen.choose("a")
+  _ = screen.press("\r")
+  expect screen.offered_name() == "z1"
+  _ = screen.choose("b")
+  expect screen.press("\r\r").contains(" Now · finished\n λa.λb.y z a b\n")
+  expect screen.counts("your steps") == "1 substitution 2 renamings finished"
+}
+
+test "I can choose a name that's used elsewhere in the term" {
+  var screen = Screen.new("(λx y. x y) y (λw. w)")
+  _ = screen.choose("w")
+  for expected in ["(λx.λw.x w) y (λw.w)", "(λw.y w) (λw.w)", "y (λw.w)"] {
+    _ = screen.press("\r")
+    expect screen.section("Now", "Steps")[0].trim() == expected
+  }
+}
+
+test "a name that will clash at a later substitution is accepted, and renamed again then" {
+  var screen = Screen.new("(λx z y. x z y) y w")
+  _ = screen.choose("w")
+  expect screen.press("\r\r\r\r").contains(" Now · finished\n λw1.y w w1\n")
+  expect screen.counts("your steps") == "2 substitutions 2 renamings finished"
+}
+
+test "a definition is spelled out inside a λ that I give its name" {
+  var screen = Screen.new("(λx y. x y I) y I")
+  expect screen.choose("I").contains("\n (λx.λI.x I (λx.x)) y I\n")
+}
+
+fn Screen.rows(edit self) -> List<Text> { Strategy.all.map(strategy => @counts(strategy.title)) }
+
+test "a run goes on from my name, and the strategies' rows don't change" {
+  var screen = Screen.new("2 2")
+  _ = screen.settle()
+  rows = screen.rows()
+  _ = screen.press("c\r")
+  _ = screen.choose("n")
+  expect screen.press("\rf").contains(" λx.λn.x (x (x (x n)))\n = 4\n Finished")
+  expect screen.counts("your steps") == "6 substitutions 3 renamings finished"
+  _ = screen.settle()
+  expect screen.rows() == rows
+}
+
+// Answers the prompt, and checks that this changed the name under Next or else nothing.
+fn Screen.check_answer(edit self, name: Str) {
+  (before, steps, rows) = (@press(""), @section("Steps", "Strategies"), @rows())
+  if @choose(name).contains(asking) {
+    expect @press(escape) == before
+  } else {
+    expect @offered_name() == name
+  }
+
+  expect @section("Steps", "Strategies") == steps and @rows() == rows
+}
+
+// The names that a Sketch has, the parameter's, and one that's nowhere in the term.
+type Answer = x | y | y1 | v | a
+
+test "whatever names I try, the step that I take is the one that Next showed" (
+  body: Sketch,
+  argument: Sketch,
+  spells_out: Bool,
+  answers: List<(Answer, Answer)>,
+) {
+  var screen =
+    Screen.new("(λv y. v ({written(body.term())})) (y ({written(argument.term())}))", large)
+  if spells_out { _ = screen.press("n") }
+  for (first, second) in answers.first_items(5) {
+    if not screen.has_small_step() { return }
+    if screen.offered_name() is not none {
+      for answer in [first, second] { screen.check_answer(answer.name) }
+    }
+
+    (before, offered) = (screen.terms(), screen.offered_name())
+    screen.check_step()
+    if offered is some(name) {
+      expect screen.app.trail.now.move is :renaming(_, to) and to == name
+    }
+
+    _ = screen.press("u")
+    expect screen.terms() == before
+    _ = screen.press("\r")
+  }
 }

@@ -25,6 +25,8 @@ pub type App {
   pub listed: Size,
   pub draft: Text = "",
   pub name_draft: Text = "",
+  // This lets the screen tell that a name was just chosen, even if it's the same one again.
+  pub readonly names_accepted: Int = 0,
   pub reply: Reply? = none,
 }
 
@@ -81,6 +83,7 @@ pub fn App.submit_name(edit self) {
     @reply = :problem(clash.explain(objection, name))
   } else {
     @dialog = none
+    @names_accepted += 1
   }
 }
 

@@ -135,7 +135,8 @@ fn remark_rows(remarks: [Run]) {
   for remark in remarks { indented(() => ui.label(remark.text, style: remark.style)) }
 }
 
-// A term that's too tall scrolls, and opens where its marks begin.
+// A term that's too tall scrolls. It opens at a name that the student chose, or else where its
+// marks begin.
 fn term_box(name: Str, app: App, pieces: [Piece], room: Room) {
   rows = paint.rows(pieces, room.columns)
   height = min(rows.size, room.rows)
@@ -144,13 +145,16 @@ fn term_box(name: Str, app: App, pieces: [Piece], room: Room) {
     indented(() => ui.styled_text(row.runs(pieces), wraps: false))
   })
 
-  first_marked = if rows.find_where(row => row.is_signs) is some(signs) { signs - 1 } else { 0 }
-  is_new = ui.after(name, 0s)
   now = app.trail.now
+  new_name = pieces.find_where(piece => piece.mark == :renamed and now.chosen_name is not none)
+  signs = rows.find_where(row => row.is_signs and row.end > (new_name else 0))
+  top = if signs is some(index) { index - 1 } else { 0 }
+  is_new = ui.after(name, 0s)
   pick = if now.selected is some(place) { redex_number(now.term, place) } else { -1 }
-  showing = "{app.source.text} {app.trail.stage_count()} {pick} {first_marked}"
+  choice = if new_name is none { 0 } else { app.names_accepted }
+  showing = "{app.source.text} {app.trail.stage_count()} {pick} {choice} {top}"
   has_moved = ui.has_changed(name, showing)
-  if is_new or has_moved { ui.scroll_to(name, first_marked) }
+  if is_new or has_moved { ui.scroll_to(name, top) }
 }
 
 fn step_list(app: App, columns: Size) {

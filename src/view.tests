@@ -1254,3 +1254,22 @@ test "whatever names I try, the step that I take is the one that Next showed" (
     _ = screen.press("\r")
   }
 }
+
+test "a tall term under Next scrolls to each name that I choose" {
+  filler = "filler ".repeat(200)
+  var screen = Screen.new("(λx. {filler} (λy. x y) {filler}) y")
+  expect not screen.press("").contains("λy1.")
+  for name in ["a", "b", "b"] {
+    expect screen.choose(name).contains("λ{name}.")
+    expect not screen.press(down.repeat(5)).contains("λ{name}.")
+  }
+}
+
+test "a name of any length is kept whole, and leaves room for the rows and a line of Steps" {
+  name = "n".repeat(each(70, 2000))
+  var screen = Screen.new("(λx y. x y x) (y z)")
+  expect screen.choose(pasted(name)).contains("\n 0 start ")
+  expect screen.counts("your steps") == "0 substitutions 0 renamings so far"
+  _ = screen.press("\r")
+  expect screen.app.trail.now.move == :renaming("y", name)
+}

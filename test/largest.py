@@ -79,6 +79,22 @@ for title, text in FILES.items():
     os.write(terminal, b"\r\r\x1b[D\rin\r\x1b[5~\x1b[6~ub\r\x1b[D\rrv\r\x1b[C\rq")
     expect_clean_end(child, terminal, output)
 
+# Each begins with a renaming of λv0, and has a name that's refused there.
+RENAMINGS = [
+    ("the most λs", f"(λx {names(19990)}. x v0) v0", b"v19989"),
+    ("the most uses", "(λx v0. x " + "v0 " * 9990 + ") v0", b"x"),
+    ("the most clashes", FILES["the most names to rename"], b"v6599"),
+]
+
+for title, text, refused in RENAMINGS:
+    print("a long name among", title, flush=True)
+    child, terminal = start(text)
+    output = read_until(terminal, b"Strategies")
+    os.write(terminal, b"c" + refused + b"\r\x15\x1b[200~" + b"mine" * 250 + b"\x1b[201~\r\r")
+    output += read_until(terminal, "v0→mine".encode())
+    os.write(terminal, b"\ruuq")
+    expect_clean_end(child, terminal, output)
+
 # Each would take over 250,000 substitutions here, with no loop and no large term.
 LONGEST_RUNS = [
     (b"o", b"outermost-first", "17 2 I a"),

@@ -43,6 +43,14 @@ pub fn Stage.next_step(self) -> Step? {
     result is none
   }
 
+  // A chosen name is used just as it is, and can't turn the term into another.
+  claim if @chosen_name is some(name) {
+    result is some(next)
+      and next.action is :renaming(_, _, to)
+      and to == name
+      and shape(next.after) == shape(@term)
+  }
+
   step(@term, try @selected, @chosen_name)
 }
 
@@ -152,11 +160,7 @@ pub fn Trail.choose_name(edit self, name: Text) -> Objection? {
   claim @has_the_steps_of(old self) and @strategy == old @strategy
   claim @now.selected == old @now.selected
   claim (old @now).next_clash() is some(clash) and (result is none) == clash.allows(name)
-  claim if result is none {
-    @now.next_step() is some(next) and next.action is :renaming(_, _, to) and to == name
-  } else {
-    self == old self
-  }
+  claim if result is none { @now.chosen_name == name } else { self == old self }
 
   clash = @now.next_clash() else panic("there's no renaming to choose a name for")
   objection = clash.objection_to(name)

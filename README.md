@@ -6,7 +6,7 @@ A full-screen terminal program for students of the lambda calculus. You pick the
 ━━ Now · the only reduction ━━━━━━━━━━━━━━━━━━━━━━━━━━━━━━━━━━━━━━━━━━━━━━━
  (λx.λy.x y x) (y z)
  ─▲▲▲!!!▲─!─▲─ ═!═══
-━━ Next · renaming ━━━━━━━━━━━━━━━━━━━━━━━━━━━━━━━━━━━━━━━━━━━━━━━━━━━━━━━━
+━━ Next · renaming, c chooses the name ━━━━━━━━━━━━━━━━━━━━━━━━━━━━━━━━━━━━
  λy (!) would capture the argument's free y, so it's renamed y1 first.
  (λx.λy1.x y1 x) (y z)
  ─▲▲▲++++▲─++─▲─ ═════
@@ -23,6 +23,7 @@ A full-screen terminal program for students of the lambda calculus. You pick the
 |-|-|
 | Enter or Space | Takes the step that's shown |
 | ← → | Picks another reduction |
+| c | Lets you choose the new name, when Next shows a renaming |
 | o, i | Lets outermost-first or innermost-first pick |
 | b, v | Lets call-by-name or call-by-value pick |
 | f | Runs that strategy until it finishes the term or stops. Esc ends the run early |
@@ -46,6 +47,11 @@ A term is *finished* when no reduction remains anywhere inside it. A strategy ha
 
 The screen has a row of counts for each strategy. Their heading names the quickest of those that finished, as soon as no other could win or tie.
 
+## Choosing a new name
+A renaming offers a name such as y1. To follow a book that writes `y'`, press c, type `y'` and press Enter. Next then shows your name, and Enter or Space takes the step. If a name would still clash, or would change the term, the prompt says why. Esc closes it.
+
+Your name is for that one step, and comes back if you undo it. Until you've used it, ←, →, a strategy's key, f, r or opening another term forgets it. Runs and the strategies' rows use the program's own names.
+
 ## Writing terms
 Here is a mine.lam. Write `λ` or `\`. A name is made of ASCII letters, digits, `_` and `'`, and a number is a Church numeral. The definitions in [src/standard.lam](src/standard.lam) are always there.
 
@@ -63,19 +69,21 @@ These hold for every term, in any call that returns. Many of the proofs compare 
 
 **One step**
 - A substitution never captures a free variable. It gives the body with the argument in place of the parameter, renames nothing, and changes nothing else in the term. The whole term is reduced as it would be with de Bruijn's indexes.
-- A step is a renaming exactly when a λ would capture a free variable of the argument. It changes one such λ and its variables, to a name that was nowhere in the term, and it reports that λ and both names. It leaves the term the same term, with one clash fewer, so the substitution always gets its turn.
+- A step is a renaming exactly when a λ would capture a free variable of the argument. It changes one such λ and its variables, to the student's chosen name or else one that was nowhere in the term, and it reports that λ and both names. It leaves the term the same term, with one clash fewer, so the substitution always gets its turn.
 - Two terms count as the same exactly when they differ only in their bound names.
 
 **The student's steps**
 - The student's term, or a strategy's, counts as finished only when no reduction remains anywhere inside it. Until then, the student has a real reduction selected, unless her strategy's rule leaves it none.
 - Taking a step gives the term of the selected reduction's next step, lists it as that kind of step, and counts it once. It does nothing only if nothing is selected, or the next term would pass the size limit. Drawing that step under Next is only tested.
+- A chosen name is accepted exactly when it's free in neither the argument nor the body of the λ, and no λ inside would capture a renamed variable. It's then the very name that the renaming gives. Choosing takes no step and keeps the selection, and a refused name changes nothing. Reading the name from the prompt is only tested.
+- No chosen name is left waiting after a step, a run, a restart, or picking a reduction or a strategy. That undoing a run doesn't bring one back is only tested.
 - After a run, the strategy's pick is selected, or nothing if it has none. If the run ended at the size limit, that's the step that was too large.
-- Picking a reduction or a strategy changes no term and no count. An undo brings back the term, the selection and the counts from before, and a restart the first term.
+- Picking a reduction or a strategy changes no term and no count. An undo brings back the term, the selection, any chosen name and the counts from before, and a restart the first term.
 - After a substitution or a run, the term is noted as a repeat exactly when it's the same term as one from fewer substitutions, and with such a step's number.
 
 **The strategies**
 - Each strategy picks as the table above says, and has no pick only when its rule leaves it none. Call-by-name and call-by-value never pick inside a λ, nor call-by-name inside an argument. A strategy counts as stopped only if reductions remain and its rule allows none of them.
-- A strategy's term and both of its counts are what the student gets by taking its picks one at a time from the same term. That the comparison starts all four strategies from the student's first term is only tested.
+- A strategy's term and both of its counts are what the student gets by taking its picks one at a time from the same term, with the program's own names. That the comparison starts all four strategies from the student's first term is only tested.
 - If a strategy reports a loop, no number of its substitutions would finish the term. That a loop does get noticed is only tested.
 - Otherwise it's cut short only at its limit of substitutions, or if the next term would pass the size limit. Each turn that it gets takes a bounded number of steps. That each step ends, and soon, is only tested.
 - The quickest strategies are exactly those that finished in the fewest substitutions, so never one that stopped. They aren't named while one that's still going has a lower count. Waiting for a possible tie, and waiting no longer than needed, are only tested.
@@ -92,6 +100,7 @@ The proofs stop at the terms and the counts. Nothing is proved of how text becom
 - Reading terms and files, and that a definition has no free variable that a λ could capture. Generated sessions define names, hide them and define them again, and every term that's written out has to read back as itself. In the title and the lists, just the names that have changed have to be flagged.
 - The marks, the number of copies, the explanations, the colors and the labels. These are compared with separate models, on every small term or on generated ones.
 - That the screen says what was worked out. Tests read Now, Next, Steps and the strategies' rows off it, and check that the term under Next becomes the term under Now, and when it says "Finished" or "stops here". The wording of the verdict is checked on examples.
+- That the prompt accepts just what could be written after a λ, the reasons that it gives, that Next shows the chosen name, and that choosing leaves the strategies' rows alone.
 - That each key does what the help says, which reduction ← and → move to, that a new step's marks and text are in view, that every step can be scrolled into view, and that scrolling leaves your term, selection and counts alone.
 - The values of the limits in NOTES.md, and that the largest terms and the longest runs neither hang the program nor crash it.
 
@@ -99,7 +108,7 @@ The proofs stop at the terms and the counts. Nothing is proved of how text becom
 | In src/ | What it has |
 |-|-|
 | term, place, names, shape, same | Terms, their parts, and when two are the same |
-| substitute, step, strategy | One step, and where to take it |
+| substitute, clash, step, strategy | One step, the names that a renaming may use, and where to take it |
 | reduction, course | For proofs alone: what one substitution, or many, should give |
 | attempt, comparison, trail | A strategy's steps, all four side by side, and the student's |
 | parse, numeral, library, familiar | Definitions, numbers and labels |

@@ -65,38 +65,40 @@ twice (\y. x) z
 ```
 
 ## What's proved
-These hold for every term, in any call that returns. Many of the proofs compare a term with its *shape*, in which bound variables have no names (src/shape.stet).
+These rules hold for every term. They're about the terms and counts that the program works out. The rest is only tested: reading what you type, drawing the screen, which key does what, and that the program doesn't crash or hang.
 
 **One step**
-- A substitution never captures a free variable. It gives the body with the argument in place of the parameter, renames nothing, and changes nothing else in the term. The whole term is reduced as it would be with de Bruijn's indexes.
-- A step is a renaming exactly when a λ would capture a free variable of the argument. It changes one such λ and its variables, to the student's chosen name or else one that was nowhere in the term, and it reports that λ and both names. It leaves the term the same term, with one clash fewer, so the substitution always gets its turn.
+- A substitution never captures a free variable. It gives the body with the argument in place of the parameter, renames nothing, and changes nothing else in the term. The result is the textbook's, as defined with de Bruijn's indexes.
+- A step is a renaming exactly when a λ would capture a free variable of the argument. It renames one such λ and its variables, and reports that λ and both names. The new name is the one you chose, or else one that was nowhere in the term.
+- A renaming leaves the term the same term, with one clash fewer, so the substitution always gets its turn.
 - Two terms count as the same exactly when they differ only in their bound names.
 
-**The student's steps**
-- The student's term, or a strategy's, counts as finished only when no reduction remains anywhere inside it. Until then, the student has a real reduction selected, unless her strategy's rule leaves it none.
-- Taking a step gives the term of the selected reduction's next step, lists it as that kind of step, and counts it once. It does nothing only if nothing is selected, or the next term would pass the size limit. Drawing that step under Next is only tested.
-- A chosen name is accepted exactly when it's free in neither the argument nor the body of the λ, and no λ inside would capture a renamed variable. It's then the very name that the renaming gives. Choosing takes no step and keeps the selection, and a refused name changes nothing. Reading the name from the prompt is only tested.
+**Your steps**
+- Your term, or a strategy's, counts as finished only when no reduction remains anywhere inside it. Until then you have a real reduction selected, unless the strategy that you follow has stopped.
+- Taking a step makes the selected reduction's next renaming or substitution, lists it as that kind of step, and counts it once. It does nothing only if nothing is selected, or the next term would pass the size limit.
+- A name that you choose is accepted only if it ends that clash and leaves the term the same term. The renaming then gives exactly that name. That every such name is accepted is only tested.
+- Choosing a name takes no step and keeps the selection, and a refused name changes nothing.
 - No chosen name is left waiting after a step, a run, a restart, or picking a reduction or a strategy. That undoing a run doesn't bring one back is only tested.
 - After a run, the strategy's pick is selected, or nothing if it has none. If the run ended at the size limit, that's the step that was too large.
 - Picking a reduction or a strategy changes no term and no count. An undo brings back the term, the selection, any chosen name and the counts from before, and a restart the first term.
-- After a substitution or a run, the term is noted as a repeat exactly when it's the same term as one from fewer substitutions, and with such a step's number.
+- After a substitution or a run, the term is noted as a repeat exactly when an earlier line of Steps has the same term, with fewer substitutions. The note gives that line's number. Terms from the middle of a run have no line, so they aren't compared.
 
 **The strategies**
 - Each strategy picks as the table above says, and has no pick only when its rule leaves it none. Call-by-name and call-by-value never pick inside a λ, nor call-by-name inside an argument. A strategy counts as stopped only if reductions remain and its rule allows none of them.
-- A strategy's term and both of its counts are what the student gets by taking its picks one at a time from the same term, with the program's own names. That the comparison starts all four strategies from the student's first term is only tested.
+- A strategy's term and both of its counts are what you get by taking its picks one at a time from the same term, with the program's own names. That the comparison starts all four strategies from your first term is only tested.
 - If a strategy reports a loop, no number of its substitutions would finish the term. That a loop does get noticed is only tested.
-- Otherwise it's cut short only at its limit of substitutions, or if the next term would pass the size limit. Each turn that it gets takes a bounded number of steps. That each step ends, and soon, is only tested.
-- The quickest strategies are exactly those that finished in the fewest substitutions, so never one that stopped. They aren't named while one that's still going has a lower count. Waiting for a possible tie, and waiting no longer than needed, are only tested.
+- Otherwise it's cut short only at its limit of substitutions, or if the next term would pass the size limit. It works a limited number of steps at a time, so that keys can be read in between.
+- The quickest strategies are exactly those that finished in the fewest substitutions, so never one that stopped. They aren't named while one that's still going has a lower count. That the verdict waits for a possible tie, and no longer than it has to, is only tested.
 
 **Labels**
-- A term is recognized as a number exactly when it's that Church numeral, and a definition's name is found for it only if it's that definition's term. That every such name is found, the labels of pairs, and putting the labels together are only tested.
+- A term is recognized as a number exactly when it's that Church numeral.
+- A term is recognized as a definition only if it's that definition's term. That every matching definition is found is only tested, and so are the labels of pairs and the list of labels that's shown.
 
 ## What's checked at run time
 - A run's steps are added only to the term that it began from, under the same strategy.
 - A step is only taken where there's a reduction.
 
 ## What's only tested
-The proofs stop at the terms and the counts. Nothing is proved of how text becomes a term, what's drawn, or which key calls what.
 - Reading terms and files, and that a definition has no free variable that a λ could capture. Generated sessions define names, hide them and define them again, and every term that's written out has to read back as itself. In the title and the lists, just the names that have changed have to be flagged.
 - The marks, the number of copies, the explanations, the colors and the labels. These are compared with separate models, on every small term or on generated ones.
 - That the screen says what was worked out. Tests read Now, Next, Steps and the strategies' rows off it, and check that the term under Next becomes the term under Now, and when it says "Finished" or "stops here". The wording of the verdict is checked on examples.

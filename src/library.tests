@@ -1,3 +1,5 @@
+import ./attempt { Attempt }
+import ./numeral { number_of }
 import ./samples { written }
 
 fn loaded(text: Str) -> Library {
@@ -47,6 +49,30 @@ test "a file keeps its terms if all of it is indented, or its lines end in CR" {
 
 test "an indented line can begin with a definition's =" {
   expect loaded("id\n  = λx. x").sources.get("id")?.text == "id = λx. x"
+}
+
+// The number that each of a file's terms comes to, with the standard definitions.
+fn answers(text: Str) -> List<Size?> {
+  var library = Library.standard()
+  standard_count = library.exercises.size
+  library.load(text)
+  library.exercises[standard_count..].map(exercise => {
+    var attempt = Attempt.new(:outermost, exercise.term)
+    attempt.advance(Int.max_value())
+    number_of(attempt.term)
+  })
+}
+
+test "a blank line ends an entry, whatever white space it has and however lines end" {
+  blank = each("", "  ", "\t", "\u{a0}")
+  lines = ["double = \\n. plus n n", blank, "# Exercises", "  plus 2 3", blank, "double 2", ""]
+  expect answers(lines.join(each("\n", "\r\n", "\r"))) == [5, 4]
+}
+
+test "a comment doesn't end an entry, but a blank line ends even one that's incomplete" {
+  expect answers("double = \\n.\n# add it to itself\n\tplus n n\ndouble 2") == [4]
+  expect answers("\tdouble = \\n.\n\t  plus n n\n\tdouble 2") == [4]
+  expect answers("double =\n\n  \\n. plus n n") fails ParseError { line: 1, .. }
 }
 
 table Margin | text: Str {

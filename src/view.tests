@@ -764,6 +764,13 @@ test "a pasted entry can go on over indented lines, and a mistake is reported at
   expect screen.press(")\r").contains(" Now · finished\n g a b")
 }
 
+test "a pasted entry ends at a blank line" {
+  var screen = Screen.new("x")
+  shown = screen.press("t{pasted("g a\n\n  b")}\r")
+  expect shown.contains("Line 3, column 1: give one term or definition at a time")
+  expect shown.contains("blank line") and screen.app.source.text == "x"
+}
+
 test "f says so if its first step is too large, though another reduction was picked" {
   var screen = Screen.new("(λx. x x) (I 5000)")
   expect not screen.press(right).contains("can't be taken")

@@ -134,3 +134,44 @@ test "however entries are laid out, each is read whole and none is run into anot
   expect is_refused == (drafts.size != 1)
   expect typed == if is_refused { Library.new() } else { library }
 }
+
+// Any of these could be read as more of the line above it, so a wrong join gives no error.
+type Line = term(Indent) | definition(Indent) | comment(Indent) | blank(Indent)
+
+table Indent | text: Str {
+  flush      | ""
+  two        | "  "
+  eight      | "        "
+  tab        | "\t"
+  tabs       | "\t\t"
+  tab_two    | "\t  "
+  two_tab    | "  \t"
+}
+
+// A line's code has its number in it, counting from `first`.
+fn text_of(lines: [Line], first: Int = 1) -> Text {
+  var text = ""
+  for index, line in lines {
+    number = first + index
+    text.add(match line {
+      :term(indent) => "{indent.text}{number}\n"
+      :definition(indent) => "{indent.text}d{number} = {number}\n"
+      :comment(indent) => "{indent.text}# a = b\n"
+      :blank(indent) => "{indent.text}\n"
+    })
+  }
+
+  text
+}
+
+test "what follows a blank line is read as if it were in a file of its own" (
+  above: List<Line>,
+  blank: Indent,
+  below: List<Line>,
+) {
+  (first, second) = (text_of(above.first_items(4)), text_of(below.first_items(4), 6))
+  var apart = Library.new()
+  apart.load(first)
+  apart.load(second)
+  expect loaded("{first}{blank.text}\n{second}") == apart
+}

@@ -64,6 +64,11 @@ twice square 2     # A line with no = is a term to reduce.
 twice (\y. x) z
 ```
 
+Each term or definition is an *entry*. These rules go for a file, the prompt and `--term`:
+- A line that's empty or only white space always ends an entry. A line with only a comment doesn't.
+- A line continues an entry if it's indented further than the entry's first line.
+- A line that begins a definition, or follows a blank line, starts a new entry whatever its indent.
+
 ## What's proved
 These rules hold for every term. They're about the terms and counts that the program works out. The rest is only tested: reading what you type, drawing the screen, which key does what, and that the program doesn't crash or hang.
 

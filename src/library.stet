@@ -32,10 +32,15 @@ pub fn Library.add(edit self, text: Str) -> Text? {
   match passages(text) {
     [] => fail error_at(1, "expected a term or a definition")
     [only] => @add_passage(only)
-    [_, second, ..] => fail error_at(
-      second.lines_above + 1,
-      "give one term or definition at a time, and indent a line to continue it",
-    )
+    [_, second, ..] => {
+      hint = if second.follows_blank_line {
+        "with no blank line inside it"
+      } else {
+        "and indent a line to continue it"
+      }
+
+      fail error_at(second.lines_above + 1, "give one term or definition at a time, {hint}")
+    }
   }
 }
 
@@ -80,15 +85,16 @@ fn error_at(line: Int, take message: Text) -> ParseError {
   ParseError { message, offset: 0, line, column: 1 }
 }
 
-// The lines of one entry.
-data Passage { text: Text, lines_above: Int }
+// The lines of one entry, up to the last that isn't just a comment.
+data Passage { text: Text, lines_above: Int, follows_blank_line: Bool }
 
 fn passages(text: Str) -> List<Passage> {
   whole = text.trim_prefix("\u{feff}").replace("\r\n", "\n").replace("\r", "\n")
   lines = whole.lines()
-  var all = List<Passage>(), first = 0
+  var all = List<Passage>(), first = 0, follows_blank_line = false
   while first < lines.size {
-    if code_of(lines[first]).is_empty() {
+    if lines[first].is_blank() or code_of(lines[first]).is_empty() {
+      if lines[first].is_blank() { follows_blank_line = true }
       first += 1
       continue
     }
@@ -96,14 +102,15 @@ fn passages(text: Str) -> List<Passage> {
     var end = first + 1
     while end < lines.size and continues_an_entry(lines[end], lines[first]) { end += 1 }
     while code_of(lines[end - 1]).is_empty() { end -= 1 }
-    all.push(Passage { text: lines[first..end].join("\n"), lines_above: first })
-    first = end
+    all.push(Passage { text: lines[first..end].join("\n"), lines_above: first, follows_blank_line })
+    (first, follows_blank_line) = (end, false)
   }
 
   all
 }
 
 fn continues_an_entry(line: Str, first_line: Str) -> Bool {
+  if line.is_blank() { return false }
   code = code_of(line)
   is_further_in = not margin_of(first_line).starts_with(margin_of(line))
   begins_a_definition = code.has('=') and not code.starts_with("=")

@@ -10,7 +10,7 @@ fn loaded(text: Str) -> Library {
 
 test "a file has definitions and terms, and an indented line continues the one above" {
   library = loaded(
-    "\u{feff}# Heading\r\n\r\nk = \\x y.  # keeps\r\n\r\n   x\r\n  i = λx.x\r\nk i  # Try\r\nk\r\n"
+    "\u{feff}# Heading\r\n\r\nk = \\x y.  # keeps\r\n   x\r\n  i = λx.x\r\nk i  # Try\r\nk\r\n"
   )
   expect library.sources["k"].text == "k = λx y. x" and library.sources["k"].note == "keeps"
   expect library.definitions.keys() == ["k", "i"]
@@ -92,7 +92,7 @@ table Gap | text: Str {
   space   | " "
   line    | "\n  "
   tab     | "\n\t"
-  comment | " # a = b\n\n# c\n "
+  comment | " # a = b\n# c\n "
 }
 
 data Draft { is_definition: Bool, gaps: [Gap; 4], has_blank_line: Bool }

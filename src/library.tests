@@ -75,6 +75,28 @@ test "a comment doesn't end an entry, but a blank line ends even one that's inco
   expect answers("double =\n\n  \\n. plus n n") fails ParseError { line: 1, .. }
 }
 
+const mixed = "tabs and spaces are mixed"
+
+test "a line is refused if only a tab's width could say whether it's indented further" {
+  text = each(
+    "\tplus 2 3\n  times 2 3",
+    "        plus 2 3\n\ttimes 2 3",
+    "\tdouble = \\n. plus n n\n    plus 2 3\ndouble 2",
+    "\tdouble =\n  \\n. plus n n",
+  )
+  _ = answers(text) catch e {
+    expect e.line == 2 and e.message.contains(mixed)
+    return
+  }
+
+  panic("it was loaded")
+}
+
+test "a definition, or a line after a blank one, can have any indent" {
+  expect answers("\tplus 2 3\n\n  times 2 3") == [5, 6]
+  expect answers("\tone = 1\n  two = succ one\n  plus one two") == [3]
+}
+
 table Margin | text: Str {
   flush      | ""
   spaces     | "    "

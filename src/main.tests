@@ -72,3 +72,11 @@ test "what can't be loaded is reported, and the screen isn't opened" {
     "lambda: --term: expected a term, not a definition",
   ]
 }
+
+test "a file or a --term that mixes tabs and spaces is refused, at that line" {
+  text = "\tplus 2 3\n  times 2 3"
+  Fs.files["own.lam"] = copy text.bytes
+  expect run_with(["own.lam"]) == 1 and run_with(["--term", text]) == 1
+  expect Log.lines[0].starts_with("lambda: own.lam:2:1: tabs and spaces are mixed")
+  expect Log.lines[1].starts_with("lambda: --term: line 2, column 1: tabs and spaces are mixed")
+}

@@ -771,6 +771,13 @@ test "a pasted entry ends at a blank line" {
   expect shown.contains("blank line") and screen.app.source.text == "x"
 }
 
+test "pasted lines that mix tabs and spaces leave the prompt open, with that reason" {
+  var screen = Screen.new("x")
+  shown = screen.press("t{pasted("\tplus 2 3\n  times 2 3")}\r")
+  expect shown.contains("Line 2, column 1: tabs and spaces are mixed")
+  expect screen.app.dialog == :prompt and screen.app.source.text == "x"
+}
+
 test "f says so if its first step is too large, though another reduction was picked" {
   var screen = Screen.new("(λx. x x) (I 5000)")
   expect not screen.press(right).contains("can't be taken")

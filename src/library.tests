@@ -197,3 +197,71 @@ test "what follows a blank line is read as if it were in a file of its own" (
   apart.load(second)
   expect loaded("{first}{blank.text}\n{second}") == apart
 }
+
+// How far in an editor with tab stops that far apart would show the line.
+fn Line.column(self, tab_width: Int) -> Int {
+  var column = 0
+  for byte in @indent().text.bytes {
+    column += if byte == '\t' { tab_width - column % tab_width } else { 1 }
+  }
+
+  column
+}
+
+fn Line.indent(self) -> Indent {
+  match self {
+    :term(indent) | :definition(indent) | :comment(indent) | :blank(indent) => indent
+  }
+}
+
+// The indexes of each entry's lines, in the file's order.
+fn entries_of(library: Library) -> List<List<Int>> {
+  sources = library.sources.values() + library.exercises.map(exercise => exercise.source)
+  sources.map(source => source.text.words().filter_map(word => (try word.to_int()) - 1)).sorted()
+}
+
+// Whatever the width of a tab, a reader would take the lines as the program does.
+fn check_joins(lines: [Line]) {
+  library = loaded(text_of(lines)) catch e {
+    above = lines[..e.line - 1]
+    first = entries_of(loaded(text_of(above))).last()?.first() else panic("nothing is above it")
+    (a, b) = (lines[first].indent().text, lines[e.line - 1].indent().text)
+    expect e.message.contains(mixed) and not a.starts_with(b) and not b.starts_with(a)
+    expect lines[e.line - 1] is :term(_) and not above[first..].any(line => line is :blank(_))
+    return
+  }
+
+  var first: Int? = none, expected = List<List<Int>>()
+  for index, line in lines {
+    if line is :blank(_) { first = none }
+    if line is :blank(_) | :comment(_) { continue }
+    is_further_in = [1, 2, 3, 4, 8, 16].map(
+      width => line is :term(_)
+        and first is some(at)
+        and line.column(width) > lines[at].column(width)
+    )
+    expect is_further_in.all(answer => answer == is_further_in[0])
+    if not is_further_in[0] {
+      first = index
+      expected.push([])
+    }
+
+    expected[expected.size - 1].push(index)
+  }
+
+  expect entries_of(library) == expected
+}
+
+test "a line joins an entry just when it's further in, however wide a tab is" (lines: List<Line>) {
+  check_joins(lines.first_items(8))
+}
+
+test "so it does for any three indents" {
+  for first in Indent.all {
+    for second in Indent.all {
+      for third in Indent.all {
+        check_joins([:definition(first), :term(second), :term(third)])
+      }
+    }
+  }
+}

@@ -18,13 +18,13 @@
 11. A stopped term is never called finished, and a stopped strategy is never called quickest.
 12. A renaming that I take has exactly the name that Next showed, and an accepted name is never altered.
 13. Choosing a name takes no step, and never changes the four strategies' rows.
-14. A line joins the entry above it only if no blank line comes between them.
+14. A line joins the entry above it only if no blank line comes between them, and it's indented further however wide a tab is.
 
 ## Other rules
 - A term of more than 20,000 parts (variables, λs and applications) is refused, and a strategy gives up after 100,000 substitutions. The program says so each time, and never calls such a term finished.
 - Spelling out a definition isn't a step: a name is only a short way to write its term.
 - Parentheses and λs can be written about 4,000 deep. Deeper text is refused with a message.
-- A line of Unicode spaces, such as no-break spaces, is blank too. Lines can end in LF, CR LF or CR. The prompt and `--term` read lines as a file does, and refuse more than one entry.
+- A line of Unicode spaces, such as no-break spaces, is blank too, but only tabs and plain spaces make an indent. A comment's indent doesn't matter. Mixed tabs and spaces are reported before any other mistake in the text. Lines can end in LF, CR LF or CR. The prompt and `--term` read lines as a file does, and refuse more than one entry.
 - A definition can use only its own parameters, numbers and earlier definitions. One with a free variable is refused, since a λ could capture that variable where the name is used. A parameter hides a definition of the same name.
 - Defining a name again, even a standard one, changes only what's read after that. The title and the lists keep earlier entries as they were typed, and flag each name that would now be read as another term, as in `[old I, free y] g I y`.
 - A free variable stays free, and in italics, if its name is defined later. That definition isn't written by its name in such a term.

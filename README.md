@@ -66,7 +66,7 @@ twice (\y. x) z
 
 Each term or definition is an *entry*. These rules go for a file, the prompt and `--term`:
 - A line that's empty or only white space always ends an entry. A line with only a comment doesn't.
-- A line continues an entry if it's indented further than the entry's first line.
+- A line continues an entry only if its indent is that of the entry's first line with more after it. If neither indent begins with the other, as with a tab and two spaces, the text is refused at that line, since tabs and spaces are mixed.
 - A line that begins a definition, or follows a blank line, starts a new entry whatever its indent.
 
 ## What's proved

@@ -100,7 +100,7 @@ fn passages(text: Str) -> List<Passage> {
     }
 
     var end = first + 1
-    while end < lines.size and continues_an_entry(lines[end], lines[first]) { end += 1 }
+    while end < lines.size and continues_an_entry(lines[end], end + 1, lines[first]) { end += 1 }
     while code_of(lines[end - 1]).is_empty() { end -= 1 }
     all.push(Passage { text: lines[first..end].join("\n"), lines_above: first, follows_blank_line })
     (first, follows_blank_line) = (end, false)
@@ -109,15 +109,27 @@ fn passages(text: Str) -> List<Passage> {
   all
 }
 
-fn continues_an_entry(line: Str, first_line: Str) -> Bool {
+// `number` is the line's, to report it by.
+fn continues_an_entry(line: Str, number: Int, first_line: Str) -> Bool {
   if line.is_blank() { return false }
   code = code_of(line)
-  is_further_in = not margin_of(first_line).starts_with(margin_of(line))
+  if code.is_empty() { return true }
   begins_a_definition = code.has('=') and not code.starts_with("=")
-  code.is_empty() or (is_further_in and not begins_a_definition)
+  if begins_a_definition { return false }
+
+  // A tab can be of any width, so two indents compare only if one begins with the other.
+  (indent, first_indent) = (indent_of(line), indent_of(first_line))
+  if first_indent.starts_with(indent) { return false }
+  if indent.starts_with(first_indent) { return true }
+  fail error_at(
+    number,
+    "tabs and spaces are mixed, so it's unclear if this line continues the entry above",
+  )
 }
 
-fn margin_of(line: Str) -> Str { line.trim_suffix(line.trim_start()) }
+const indent_chars = ascii_set(" \t")
+
+fn indent_of(line: Str) -> Str { line[..line.bytes.skip(0, indent_chars)] }
 
 fn code_of(line: Str) -> Str { line.cut('#').0.trim() }
 

@@ -97,6 +97,8 @@ test "a definition, or a line after a blank one, can have any indent" {
   expect answers("\tone = 1\n  two = succ one\n  plus one two") == [3]
 }
 
+test "a page break isn't an indent" { expect answers("plus 2 3\n\x0ctimes 2 3") == [5, 6] }
+
 table Margin | text: Str {
   flush      | ""
   spaces     | "    "
@@ -192,10 +194,16 @@ test "what follows a blank line is read as if it were in a file of its own" (
   below: List<Line>,
 ) {
   (first, second) = (text_of(above.first_items(4)), text_of(below.first_items(4), 6))
+  whole = "{first}{blank.text}\n{second}"
   var apart = Library.new()
-  apart.load(first)
-  apart.load(second)
-  expect loaded("{first}{blank.text}\n{second}") == apart
+  for half in [first, second] {
+    apart.load(half) catch _ {
+      expect loaded(whole) fails ParseError { .. }
+      return
+    }
+  }
+
+  expect loaded(whole) == apart
 }
 
 // How far in an editor with tab stops that far apart would show the line.

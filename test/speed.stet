@@ -5,6 +5,7 @@ import io
 import settings
 import tasks
 import extra/tui
+import /src/library { Library }
 
 // The program, on a terminal of its own.
 type Student { child: exec.Child, screen: tui.Pane, term: Text }
@@ -76,7 +77,7 @@ fn Student.failure(self, problem: Str) -> error.Error {
 
 const too_large = "0 renamings grew past 20,000 parts"
 
-fn main() {
+fn check_known_counts() {
   for (term, count) in [("Y succ", "39,907"), ("Y K", "39,961")] {
     var student = Student.new(term)
     _ = student.run(10s)
@@ -95,4 +96,42 @@ fn main() {
     "call-by-name 2 substitutions 0 renamings stopped",
     "call-by-value 9,994 substitutions {too_large}",
   ])
+}
+
+// Terms that grow under λs, to the left, to the right and by turns.
+const light_terms: List<Text> = [
+  "Y 3",
+  "Y (pair 1)",
+  "Y (plus 1)",
+  `(λx. x x x) (λx. x x x)`,
+  `Y (λr x. x r)`,
+  `Y (λr x. r x x)`,
+  "factorial 3",
+]
+
+// README.md names these kinds as slower, since the redex grows too, or a λ is renamed each time.
+const heavy_terms: List<Text> = [
+  "Y pred",
+  `Y (λr n. r (succ n)) 0`,
+  `Y (λr x. r (f x)) a`,
+  "Y times",
+]
+
+// The rows take every strategy to its end, as a run does.
+fn check_rows(term: Str, limit: Duration) {
+  var student = Student.new(term)
+  _ = student.count(limit)
+  student.expect_to_see(["grew past 20,000 parts"])
+}
+
+fn main() {
+  check_known_counts()
+  standard_terms = Library.standard().definitions.keys().map(name => "Y {name}")
+  for term in standard_terms + light_terms {
+    if not heavy_terms.has(term) { check_rows(term, 10s) }
+  }
+
+  for term in heavy_terms {
+    check_rows(term, if term == "Y times" { 90s } else { 30s })
+  }
 }

@@ -19,6 +19,7 @@
 12. A renaming that I take has exactly the name that Next showed, and an accepted name is never altered.
 13. Choosing a name takes no step, and never changes the four strategies' rows.
 14. A line joins the entry above it only if no blank line comes between them, and it's indented further however wide a tab is.
+15. Going faster changes no term, count, label or verdict.
 
 ## Other rules
 - A term of more than 20,000 parts (variables, λs and applications) is refused, and a strategy gives up after 100,000 substitutions. The program says so each time, and never calls such a term finished.

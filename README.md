@@ -102,6 +102,7 @@ These rules hold for every term. They're about the terms and counts that the pro
 ## What's checked at run time
 - A run's steps are added only to the term that it began from, under the same strategy.
 - A step is only taken where there's a reduction.
+- A strategy never starts on a term that's over the size limit.
 
 ## What's only tested
 - Reading terms and files, and that a definition has no free variable that a λ could capture. Generated sessions define names, hide them and define them again, and every term that's written out has to read back as itself. In the title and the lists, just the names that have changed have to be flagged.
@@ -117,6 +118,7 @@ These rules hold for every term. They're about the terms and counts that the pro
 | term, place, names, shape, same | Terms, their parts, and when two are the same |
 | substitute, clash, step, strategy | One step, the names that a renaming may use, and where to take it |
 | reduction, course | For proofs alone: what one substitution, or many, should give |
+| context, cursor | Taking a strategy's next step without going through the whole term |
 | attempt, comparison, trail | A strategy's steps, all four side by side, and the student's |
 | parse, numeral, library, familiar | Definitions, numbers and labels |
 | marks, preview, layout, paint | Explaining a step, and writing a term out |

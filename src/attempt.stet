@@ -1,10 +1,11 @@
 // A strategy's attempt to finish a term. It works a little at a time, since it may never get there.
-import ./course { coming_back_never_ends, is_on_course, never_finishes, shape_after }
+import ./course { agrees_with_course, coming_back_never_ends, never_finishes, shape_after }
+import ./cursor { Cursor }
 import ./same { is_same }
-import ./shape { shape }
-import ./step { Tally }
-import ./strategy { Strategy, has_no_redex, is_finished }
-import ./term { Term, max_parts, part_count, size_of }
+import ./shape { same_shape_same_size, shape }
+import ./step { Tally, step }
+import ./strategy { Strategy, has_no_redex, is_finished, no_pick_means_no_redex }
+import ./term { Term, max_parts, size_of }
 
 pub const max_substitutions = 100_000
 
@@ -19,27 +20,30 @@ pub type Outcome =
 pub type Attempt {
   pub readonly strategy: Strategy,
   pub readonly start: Term,
-  pub readonly term: Term,
+  cursor: Cursor,
   pub readonly tally: Tally = Tally {},
   pub readonly outcome: Outcome = :running,
   limit: Int,
   // An earlier term, which is moved up each time the count of substitutions doubles. That finds a
   // loop of any length, as in Brent's algorithm.
   landmark: Term,
+  landmark_parts: Int,
   landmark_substitutions: ProofOnly<Int> = proof_only(0),
 }
-  claim if @outcome is :finished { is_finished(@term) }
-  claim if @outcome is :stopped | :too_large | :gave_up { not is_finished(@term) }
-  claim if @outcome is :stopped { @strategy.reaches_no_redex(@term) }
-  claim if @strategy.reaches_no_redex(@start) { @tally == Tally {} and @term == @start }
+  claim @cursor.strategy == @strategy and @landmark_parts == size_of(@landmark)
+  claim if @outcome is :finished { is_finished(@reached()) }
+  claim if @outcome is :stopped | :too_large | :gave_up { not is_finished(@reached()) }
+  claim if @outcome is :stopped { @strategy.reaches_no_redex(@reached()) }
+  claim if @strategy.reaches_no_redex(@start) { @tally == Tally {} and @reached() == @start }
   // The term and the counts are what a student would get by hand, and what the textbook would.
-  claim is_on_course(@strategy, @start, @term, @tally)
-  claim shape_after(@strategy, shape(@start), @tally.substitutions) == shape(@term)
+  claim agrees_with_course(@strategy, @start, @reached(), @tally)
+  claim shape_after(@strategy, shape(@start), @tally.substitutions) == shape(@reached())
   // A loop is reported only if no number of substitutions would finish the term.
   claim if @outcome is :loops { never_finishes(@strategy, shape(@start)) }
   // It's cut short only at one of its limits, and never goes past its limit of substitutions.
   claim if @outcome is :too_large {
-    @strategy.next_step(@term) is some(next) and size_of(next.after) > max_parts
+    @strategy.pick(shape(@reached())) is some(place)
+      and if step(@reached(), place) returns next { size_of(next.after) > max_parts }
   }
   claim if @outcome is :gave_up { @tally.substitutions >= @limit }
   claim @tally.substitutions <= max(@limit, 0)
@@ -53,19 +57,28 @@ pub fn Attempt.new(strategy: Strategy, start: Term, limit: Int = max_substitutio
   claim result.strategy == strategy and result.start == start and result.outcome is :running
   claim result.limit == limit
 
-  Attempt { strategy, start, term: start, limit, landmark: start }
+  cursor = Cursor.new(strategy, start)
+  Attempt { strategy, start, cursor, limit, landmark: start, landmark_parts: cursor.parts }
+}
+
+pub spec fn Attempt.reached(self) -> Term { @cursor.whole() }
+
+pub fn Attempt.term(self) -> Term {
+  claim result == @reached()
+
+  @cursor.term()
 }
 
 // Whether it's still going, and hasn't ruled out finishing in that many substitutions in all.
 pub fn Attempt.may_yet_finish_within(self, substitutions: Int) -> Bool {
   if @outcome is not :running { return false }
   @tally.substitutions < substitutions
-    or (@tally.substitutions == substitutions and has_no_redex(@term))
+    or (@tally.substitutions == substitutions and has_no_redex(@term()))
 }
 
 spec fn Attempt.step_count(self) -> Int { @tally.substitutions + @tally.renamings }
 
-// Takes steps until the terms that it has made add up to `budget` parts, or it has an outcome.
+// Takes steps until it has looked at about `budget` parts, or it has an outcome.
 pub fn Attempt.advance(edit self, budget: Int) {
   // It hands control back after a bounded number of steps, and it doesn't stall.
   claim @step_count() - (old self).step_count() <= max(budget, 0)
@@ -75,12 +88,18 @@ pub fn Attempt.advance(edit self, budget: Int) {
   while @outcome is :running and spent < budget { spent += @take_step() }
 }
 
-// Returns the size of the new term, or 0 if there is none.
+// Returns about how many parts it had to look at, or 0 if it took no step.
 fn Attempt.take_step(edit self) -> Int {
   require @outcome is :running
 
-  next = @strategy.next_step(@term) else {
-    @outcome = if has_no_redex(@term) { :finished } else { :stopped }
+  // A return to the landmark is noticed at once.
+  claim if @tally.substitutions > old @tally.substitutions {
+    (@outcome is :loops) == (shape(@reached()) == shape(old @landmark))
+  }
+
+  proof no_pick_means_no_redex(@strategy, @reached())
+  if not @cursor.find_pick() {
+    @outcome = if has_no_redex(@term()) { :finished } else { :stopped }
     return 0
   }
 
@@ -89,24 +108,26 @@ fn Attempt.take_step(edit self) -> Int {
     return 0
   }
 
-  parts = part_count(next.after) else {
+  taken = @cursor.take_step() else {
     @outcome = :too_large
     return 0
   }
 
-  @term = next.after
-  @tally = @tally.plus(Tally.of(next.action))
-  if next.action is :substitution {
-    count = @tally.substitutions
-    if is_same(@term, @landmark) {
-      proof coming_back_never_ends(@strategy, shape(@start), @landmark_substitutions, count)
-      @outcome = :loops
-    }
+  @tally = @tally.plus(Tally.of(taken.action))
+  if taken.action is not :substitution { return taken.work }
 
-    if (count & (count - 1)) == 0 {
-      (@landmark, @landmark_substitutions) = (@term, proof_only(count))
-    }
+  count = @tally.substitutions
+  proof same_shape_same_size(@reached(), @landmark)
+  could_be_same = @cursor.parts == @landmark_parts
+  if could_be_same and is_same(@term(), @landmark) {
+    proof coming_back_never_ends(@strategy, shape(@start), @landmark_substitutions, count)
+    @outcome = :loops
   }
 
-  parts
+  if (count & (count - 1)) == 0 {
+    (@landmark, @landmark_parts) = (@term(), @cursor.parts)
+    @landmark_substitutions = proof_only(count)
+  }
+
+  taken.work + if could_be_same { @cursor.parts } else { 0 }
 }

@@ -3,7 +3,9 @@ import ./library { Library }
 import ./model {
   Nameless, by_name_number, by_value_number, innermost_successor, nameless, successors,
 }
+import ./numeral { numeral }
 import ./samples { Sketch, read_with }
+import ./term { call, part_count }
 
 fn completed(strategy: Strategy, start: Term, limit: Int = max_substitutions) -> Attempt {
   var attempt = Attempt.new(strategy, start, limit)
@@ -18,8 +20,8 @@ fn attempted(strategy: Strategy, text: Str, limit: Int = max_substitutions) -> A
 // Where the strategy stops, outermost-first goes on.
 fn answer(strategy: Strategy, text: Str) -> List<Text> {
   var attempt = attempted(strategy, text)
-  if attempt.outcome is :stopped { attempt = completed(:outermost, attempt.term) }
-  labels(attempt.term, Library.standard())
+  if attempt.outcome is :stopped { attempt = completed(:outermost, attempt.term()) }
+  labels(attempt.term(), Library.standard())
 }
 
 test "the standard arithmetic is right under every strategy" {
@@ -62,7 +64,7 @@ test "a loop is noticed, even if its names change or it starts late" {
 
 test "a term that outgrows the limit is stopped before it does" {
   attempt = attempted(each(Strategy.all), "(λx. x x x) (λx. x x x 1000)")
-  expect attempt.outcome == :too_large and part_count(attempt.term) is not none
+  expect attempt.outcome == :too_large and part_count(attempt.term()) is not none
 }
 
 test "a strategy gives up only if it needs more than its limit" {
@@ -91,7 +93,7 @@ fn check_against_model(strategy: Strategy, start: Term, limit: Int) {
     current = model_step(strategy, current) else panic("it took too many steps")
   }
 
-  expect nameless(attempt.term) == current
+  expect nameless(attempt.term()) == current
   expect (attempt.outcome is :finished) == successors(current).is_empty()
   expect (attempt.outcome is :finished | :stopped) == (model_step(strategy, current) is none)
   if attempt.outcome is :loops { expect earlier.has(current) }
@@ -104,4 +106,52 @@ test "an attempt's count and outcome are the model's" (strategy: Strategy, sketc
 test "they are for the standard terms too, some of which loop" {
   strategy = each(Strategy.all)
   for exercise in Library.standard().exercises { check_against_model(strategy, exercise.term, 40) }
+}
+
+// An attempt that looks at the whole term for every step.
+fn plain_attempt(strategy: Strategy, start: Term, limit: Int) -> (Term, Tally, Outcome) {
+  var term = start, landmark = start, tally = Tally {}, next_landmark = 1
+  while strategy.next_step(term) is some(next) {
+    if tally.substitutions >= limit { return (term, tally, :gave_up) }
+    if part_count(next.after) is none { return (term, tally, :too_large) }
+    (term, tally) = (next.after, tally.plus(Tally.of(next.action)))
+    if next.action is not :substitution { continue }
+    if is_same(term, landmark) { return (term, tally, :loops) }
+    if tally.substitutions == next_landmark {
+      (landmark, next_landmark) = (term, 2 * next_landmark)
+    }
+  }
+
+  (term, tally, if has_no_redex(term) { :finished } else { :stopped })
+}
+
+fn check_against_plain(strategy: Strategy, start: Term, limit: Int) {
+  attempt = completed(strategy, start, limit)
+  expect (attempt.term(), attempt.tally, attempt.outcome) == plain_attempt(strategy, start, limit)
+}
+
+test "an attempt ends as a plain one does, letter for letter" (
+  strategy: Strategy,
+  head: Sketch,
+  body: Sketch,
+  argument: Sketch,
+) {
+  check_against_plain(strategy, Sketch.call(head, :redex(:x, body, argument)).term(), 12)
+}
+
+test "it does for Y of each standard definition" {
+  strategy = each(Strategy.all)
+  library = Library.standard()
+  for name in library.definitions.keys() {
+    check_against_plain(strategy, read_with(library, "Y {name}"), 60)
+  }
+}
+
+test "it does within a part of the size limit" {
+  start = read_with(Library.standard(), each("Y succ", "Y times", "Y not"))
+  padding = (max_parts - (part_count(start) else panic("it's short")) - 4) / 2
+  strategy = each(Strategy.all)
+  for room in 0..12 {
+    check_against_plain(strategy, call(start, numeral(padding - room)), 20)
+  }
 }

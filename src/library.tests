@@ -59,7 +59,7 @@ fn answers(text: Str) -> List<Size?> {
   library.exercises[standard_count..].map(exercise => {
     var attempt = Attempt.new(:outermost, exercise.term)
     attempt.advance(Int.max_value())
-    number_of(attempt.term)
+    number_of(attempt.term())
   })
 }
 

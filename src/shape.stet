@@ -2,7 +2,7 @@
 //
 // A bound variable is the number of λs between it and its binder, and only a free one has a name.
 // So nothing can be captured in a shape, and two terms are the same term if their shapes are equal.
-import ./term { Term }
+import ./term { Term, size_of }
 
 pub spec type Shape = free(Text) | bound(Int) | function(Shape) | call(Shape, Shape)
 
@@ -57,4 +57,26 @@ pub proof fn plugging_counts(whole: Shape, name: Text, part: Shape, other: Text)
   claim free_count(plug(whole, name, part), other)
     == free_count(whole, name) * free_count(part, other)
       + if other == name { 0 } else { free_count(whole, other) }
+}
+
+spec fn shape_size(whole: Shape) -> Int {
+  match whole {
+    :free(_) | :bound(_) => 1
+    :function(body) => 1 + shape_size(body)
+    :call(left, right) => 1 + shape_size(left) + shape_size(right)
+  }
+}
+
+proof fn binding_keeps_the_size(whole: Shape, name: Text, depth: Int) {
+  about shape_size(bind(whole, name, depth))
+  claim shape_size(bind(whole, name, depth)) == shape_size(whole)
+}
+
+proof fn a_shape_has_the_size(term: Term) { claim shape_size(shape(term)) == size_of(term) }
+
+pub proof fn same_shape_same_size(a: Term, b: Term) {
+  claim if shape(a) == shape(b) { size_of(a) == size_of(b) }
+
+  a_shape_has_the_size(a)
+  a_shape_has_the_size(b)
 }

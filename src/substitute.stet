@@ -29,7 +29,19 @@ pub fn first_clash(term: Term, name: Text, argument: Term) -> Place? {
   claim (result is none) == (clash_count(term, name, shape(argument)) == 0)
   claim if result is some(found) { is_clash_at(term, found, name, shape(argument)) }
 
+  // An argument can be large, and most land under no λ.
+  if not is_used_in_lambda(term, name) { return none }
   first_clash_with(term, name, free_names(argument), proof_only(shape(argument)))
+}
+
+fn is_used_in_lambda(term: Term, name: Text) -> Bool {
+  claim every argument: Shape { result or clash_count(term, name, argument) == 0 }
+
+  match term {
+    :variable(_) => false
+    :function(_, _) => use_count(term, name) > 0
+    :call(left, right) => is_used_in_lambda(left, name) or is_used_in_lambda(right, name)
+  }
 }
 
 fn first_clash_with(term: Term, name: Text, free: Set<Text>, argument: ProofOnly<Shape>) -> Place? {

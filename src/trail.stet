@@ -218,7 +218,7 @@ pub fn Trail.take_run(edit self, attempt: Attempt) {
   } else {
     @extends(old self)
       and @tells_of_repeats()
-      and @now.term == attempt.term
+      and @now.term == attempt.reached()
       and @now.move == :run(attempt.strategy, attempt.outcome)
       and @now.tally.substitutions == old @now.tally.substitutions + attempt.tally.substitutions
       and @now.tally.renamings == old @now.tally.renamings + attempt.tally.renamings
@@ -226,11 +226,12 @@ pub fn Trail.take_run(edit self, attempt: Attempt) {
 
   // A run that stops at the size limit leaves the student looking at the step that was refused.
   claim if attempt.outcome is :too_large {
-    @now.next_step() is some(next) and size_of(next.after) > max_parts
+    @now.selected is not none
+      and if @now.next_step() is some(next) { size_of(next.after) > max_parts }
   }
 
   if attempt.tally.steps() == 0 { return @follow(@strategy) }
-  @arrive(attempt.term, :run(attempt.strategy, attempt.outcome), @now.tally.plus(attempt.tally))
+  @arrive(attempt.term(), :run(attempt.strategy, attempt.outcome), @now.tally.plus(attempt.tally))
 }
 
 pub fn Trail.undo(edit self) {

@@ -90,7 +90,7 @@ test "stepping by hand takes as many steps as the strategy's own attempt" {
     for _ in 0..attempt.tally.steps() { by_hand.take_step() }
     at_once.take_run(attempt)
     for trail in [by_hand, at_once] {
-      expect trail.now.term == attempt.term and trail.now.tally == attempt.tally
+      expect trail.now.term == attempt.term() and trail.now.tally == attempt.tally
       expect trail.now.is_finished() == (attempt.outcome is :finished)
     }
   }

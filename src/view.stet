@@ -54,7 +54,7 @@ pub fn show(edit app: App) {
 
   comparison_table(app)
   key_bar()
-  if app.has_work() and ui.every("work", 10ms) { app.work() }
+  if app.has_work() and ui.every("work", 2ms) { app.work() }
   dialogs.show(edit app)
 }
 

@@ -211,7 +211,7 @@ test "the steps of a term that's opened after scrolling back are followed again"
 }
 
 test "the steps stay where they are during a long run, and its end is brought into view" {
-  var screen = Screen.new("Y g")
+  var screen = Screen.new("Y K")
   before = screen.steps_after("\r".repeat(30) + page_up)
   expect screen.press("f").contains("substitutions so far")
   screen.tick()
@@ -263,8 +263,12 @@ test "the verdict doesn't wait for a strategy that has already lost" {
 
   expect screen.press("").contains("Strategies · quickest: outermost-first\n")
   expect screen.counts("outermost-first").starts_with("694 substitutions")
-  expect screen.counts("innermost-first").ends_with("still going")
   expect screen.counts("call-by-name") == "15 substitutions 0 renamings stopped, not finished"
+
+  screen = Screen.new("K I (Y g)")
+  screen.tick()
+  expect screen.press("").contains("Strategies · quickest: outermost-first, call-by-name\n")
+  expect screen.counts("innermost-first").ends_with("still going")
 }
 
 test "f finishes the term, and one undo takes that back" {
@@ -1035,10 +1039,10 @@ test "a strategy that runs on keeps no other row waiting, and Esc ends its run" 
 }
 
 test "a long run doesn't keep the rows waiting either" {
-  var screen = Screen.new("Y g")
+  var screen = Screen.new("Y succ")
   _ = screen.press("f")
   screen.tick()
-  expect screen.app.run is not none and screen.outcomes()[2] == stopped(2)
+  expect screen.app.run is not none and screen.outcomes()[2] == stopped(3)
 }
 
 test "the help explains call-by-name, call-by-value and stopping, and all of it fits" {

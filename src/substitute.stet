@@ -115,17 +115,33 @@ pub fn substitute(term: Term, name: Text, argument: Term) -> Term {
   claim is_filled_in(term, result, name, argument)
   claim if argument is :variable(fresh) { is_respelled(term, result, name, fresh) }
 
+  substitute_if_used(term, name, argument) else term
+}
+
+// Returns none if nothing changes, so that such a part is shared and not built again.
+fn substitute_if_used(term: Term, name: Text, argument: Term) -> Term? {
+  proved require clash_count(term, name, shape(argument)) == 0
+  spec after = result else term
+  claim shape(after) == plug(shape(term), name, shape(argument))
+  claim is_filled_in(term, after, name, argument)
+  claim if argument is :variable(fresh) { is_respelled(term, after, name, fresh) }
+
   match term {
-    :variable(other) => if other == name { argument } else { term }
+    :variable(other) => if other == name { argument } else { none }
     :function(binder, _) if binder.name == name => {
       proof plugging_nothing(shape(term), name, shape(argument))
-      term
+      none
     }
     :function(binder, body) => {
       proof plugging_passes_a_binder(shape(body), name, shape(argument), binder.name, 0)
-      function(binder, substitute(body, name, argument))
+      function(binder, try substitute_if_used(body, name, argument))
     }
-    :call(left, right) => call(substitute(left, name, argument), substitute(right, name, argument))
+    :call(left, right) => {
+      new_left = substitute_if_used(left, name, argument)
+      new_right = substitute_if_used(right, name, argument)
+      if new_left is none and new_right is none { return none }
+      call(new_left else left.value, new_right else right.value)
+    }
   }
 }
 

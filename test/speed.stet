@@ -1,4 +1,5 @@
-// Times the built program, PROGRAM, on short terms that keep growing.
+// Times the built program, PROGRAM, on short terms that keep growing, and on the large terms that
+// they leave under Now.
 import error
 import exec
 import io
@@ -23,7 +24,7 @@ fn Student.new(term: Str) -> Student {
 
   :started(child) = exec.start("{program} term.lam", options) else panic("it didn't start")
   var student = Student { child, screen: tui.Pane.new(80, 24, 0), term }
-  _ = student.wait_for("the first screen", 10s, shown => shown.contains("q quit"))
+  student.wait_for("the first screen", 10s, shown => shown.contains("q quit"))
   student
 }
 
@@ -35,8 +36,8 @@ fn Student.press(self, keys: Str) {
 // The words on the screen, with one space between each.
 fn Student.shown(self) -> Text { @screen.frame(0).text().words().list().join(" ") }
 
-// Returns how long it took for the screen to be as `is_ready` wants it.
-fn Student.wait_for(edit self, what: Str, limit: Duration, is_ready: fn(Str) -> Bool) -> Duration {
+// Waits for the screen to be as `is_ready` wants it, and prints how long that took.
+fn Student.wait_for(edit self, what: Str, limit: Duration, is_ready: fn(Str) -> Bool) {
   terminal = Exec.stream(@child, :input) else panic("it has no terminal")
   start = Clock.monotonic()
   while @screen.is_updating() or not is_ready(@shown()) {
@@ -52,16 +53,21 @@ fn Student.wait_for(edit self, what: Str, limit: Duration, is_ready: fn(Str) -> 
 
   taken = Clock.monotonic() - start
   Console.print("On {@term}, {what} took {taken.ms()} ms")
-  taken
 }
 
-fn Student.run(edit self, limit: Duration) -> Duration {
+fn Student.run(edit self, limit: Duration) {
   @press("f")
   @wait_for("the run", limit, shown => shown.contains("⋯") and not shown.contains("Finishing"))
 }
 
-fn Student.count(edit self, limit: Duration) -> Duration {
+fn Student.count(edit self, limit: Duration) {
   @wait_for("counting", limit, shown => not shown.contains("still"))
+}
+
+// Holds ↑ down, and then asks for the help.
+fn Student.scroll(edit self, limit: Duration) {
+  @press("\x1b[A".repeat(100) + "?")
+  @wait_for("100 keys", limit, shown => shown.contains("Lambda Terms One Step Apart"))
 }
 
 fn Student.expect_to_see(self, texts: [Text]) {
@@ -80,7 +86,7 @@ const too_large = "0 renamings grew past 20,000 parts"
 fn check_known_counts() {
   for (term, count) in [("Y succ", "39,907"), ("Y K", "39,961")] {
     var student = Student.new(term)
-    _ = student.run(10s)
+    student.run(10s)
     student.expect_to_see([
       "The run ended: outermost-first grew past 20,000 parts.",
       "your steps {count} substitutions 0 renamings",
@@ -88,7 +94,7 @@ fn check_known_counts() {
   }
 
   var student = Student.new("Y f")
-  _ = student.count(10s)
+  student.count(10s)
   student.expect_to_see([
     "none finished",
     "outermost-first 9,994 substitutions {too_large}",
@@ -120,12 +126,27 @@ const heavy_terms: List<Text> = [
 // The rows take every strategy to its end, as a run does.
 fn check_rows(term: Str, limit: Duration) {
   var student = Student.new(term)
-  _ = student.count(limit)
+  student.count(limit)
   student.expect_to_see(["grew past 20,000 parts"])
+}
+
+fn check_long_list() {
+  var student = Student.new("Y (pair 1)")
+  student.run(10s)
+  student.count(10s)
+  student.expect_to_see([
+    "your steps 6,652 substitutions",
+    "outermost-first 6,652 substitutions",
+    "innermost-first 9,985 substitutions",
+    "call-by-name 4 substitutions",
+    "call-by-value 1,665 substitutions",
+  ])
+  student.scroll(5s)
 }
 
 fn main() {
   check_known_counts()
+  check_long_list()
   standard_terms = Library.standard().definitions.keys().map(name => "Y {name}")
   for term in standard_terms + light_terms {
     if not heavy_terms.has(term) { check_rows(term, 10s) }

@@ -121,5 +121,5 @@ These rules hold for every term. They're about the terms and counts that the pro
 | context, cursor | Taking a strategy's next step without going through the whole term |
 | attempt, comparison, trail | A strategy's steps, all four side by side, and the student's |
 | parse, numeral, library, familiar | Definitions, numbers and labels |
-| marks, preview, layout, paint | Explaining a step, and writing a term out |
+| marks, preview, layout, paint, scene | Explaining a step, and writing a term out |
 | app, view, dialogs, main | The interface |

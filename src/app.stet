@@ -4,6 +4,7 @@ import ./comparison { Comparison }
 import ./layout { Notation }
 import ./library { Library, Source }
 import ./parse { mistake_in_name }
+import ./scene { Scene }
 import ./strategy { Strategy }
 import ./trail { Trail }
 
@@ -28,9 +29,10 @@ pub type App {
   // This lets the screen tell that a name was just chosen, even if it's the same one again.
   pub readonly names_accepted: Int = 0,
   pub reply: Reply? = none,
+  last_scene: Frozen<Scene>? = none,
 }
 
-// How many parts of terms a strategy may make between two looks at the keyboard.
+// How many parts of terms a strategy may go through between two looks at the keyboard.
 const work_budget = 100_000
 
 // Starts on the library's exercise at `start`.
@@ -51,6 +53,17 @@ pub fn App.open(edit self, index: Size) {
   uses_names = @notation.uses_names
   self = App.new(@library, index, @trail.strategy)
   @notation.uses_names = uses_names
+}
+
+// Returns what Now and Next show, with terms that are wrapped at that width.
+pub fn App.scene(edit self, columns: Size) -> Frozen<Scene> {
+  if @last_scene is some(scene) and scene.is_of(@trail.now, @notation, @library, columns) {
+    return scene
+  }
+
+  scene = Frozen.of(Scene.new(@trail.now, @notation, @library, columns))
+  @last_scene = scene
+  scene
 }
 
 // Opens the draft if it's a term. After a definition or a mistake, the prompt stays open.

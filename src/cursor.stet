@@ -11,7 +11,7 @@ import ./substitute {
   a_fresh_name_never_clashes, first_clash, is_filled_in, parts_mention_no_more, remove_clash,
   substitute,
 }
-import ./term { Term, call, function, max_parts, part_count, size_of }
+import ./term { Term, call, function, max_parts, parts_of, size_of }
 
 part proofs/cursor
 
@@ -172,8 +172,4 @@ pub fn Cursor.take_step(edit self) -> Taken? {
 
   (@focus, @parts) = (reduced, parts)
   Taken { action: :substitution, work: parts_of(body) + max(copies, 1) * argument_parts }
-}
-
-fn parts_of(term: Term) -> Int {
-  part_count(term) else panic("no term is over the size limit")
 }

@@ -114,3 +114,9 @@ test "every small term has just the labels that fit it, alone and on either side
 }
 
 test "so has a larger one" (sketch: Sketch) { check_labels(sketch.term(), Library.standard()) }
+
+test "a pair that has only its name for a label is known inside another" {
+  var library = Library.standard()
+  _ = library.add("odd = λs. s (λs. s 1 (λa. a a a)) 2")
+  expect labels(read_with(library, "λs. s 3 (λs. s odd odd)"), library) == ["⟨3, ⟨odd, odd⟩⟩"]
+}

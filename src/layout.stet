@@ -2,7 +2,7 @@
 import ./library { Library }
 import ./marks { Mark, Marks }
 import ./names { free_names }
-import ./numeral { number_of, numeral }
+import ./numeral { number_with_serial, numeral }
 import ./term { Binder, Term }
 
 pub const color_count = 12
@@ -19,6 +19,8 @@ pub type Notation {
   colors: Frozen<Map<Int, Color>>,
   // The definitions that can turn up in those terms.
   names: Frozen<List<(Text, Term)>>,
+  // The numbers that can, by the serial of the outer λ.
+  numbers: Frozen<Map<Int, (Size, Term)>>,
   // Whether a part that's an untouched copy of a definition or a number is written as its name.
   pub uses_names: Bool,
 }
@@ -36,7 +38,17 @@ pub fn Notation.new(start: Term, library: Library, uses_names: Bool = true) -> N
     }
   }
 
-  Notation { colors: Frozen.of(colors), names: Frozen.of(names), uses_names }
+  var numbers = Map<Int, (Size, Term)>()
+  for serial, _ in colors {
+    if number_with_serial(serial) is some(number) { numbers[serial] = (number, numeral(number)) }
+  }
+
+  Notation {
+    colors: Frozen.of(colors),
+    names: Frozen.of(names),
+    numbers: Frozen.of(numbers),
+    uses_names,
+  }
 }
 
 fn has_only_binders(term: Term, colors: Map<Int, Color>) -> Bool {
@@ -124,7 +136,12 @@ fn Writer.add(edit self, take text: Text, ink: Ink, mark: Mark?) {
 // The serials are compared too, so a term that the user wrote out is never replaced by a name.
 fn Writer.name_for(self, term: Term) -> Text? {
   if not @notation.uses_names or term is :variable(_) { return none }
-  if number_of(term) is some(number) and term == numeral(number) { return "{number}" }
+  if term is :function(binder, _)
+      and @notation.numbers.get(binder.serial) is some((number, spelled))
+      and term == spelled {
+    return "{number}"
+  }
+
   for (name, defined) in @notation.names.value {
     if term == defined and @ink_of(name) is :free { return name }
   }

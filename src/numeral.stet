@@ -26,6 +26,11 @@ pub fn numeral(number: Size) -> Term {
   function(Binder { name: "f", serial: -2 * number - 1 }, inner)
 }
 
+// The number whose outer λ `numeral` gives this serial.
+pub fn number_with_serial(serial: Int) -> Size? {
+  if serial < 0 and serial % 2 != 0 { (-serial - 1) / 2 } else { none }
+}
+
 pub fn numeral_parts(number: Size) -> Int { 2 * number + 3 }
 
 // The number that a term stands for, whatever its bound names are.

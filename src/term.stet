@@ -34,6 +34,11 @@ pub fn part_count(term: Term) -> Int? {
   if count_within_limit(term, edit count) { count } else { none }
 }
 
+// For a term that has been accepted, or a part of one.
+pub fn parts_of(term: Term) -> Int {
+  part_count(term) else panic("no term is over the size limit")
+}
+
 fn count_within_limit(term: Term, edit count: Int) -> Bool {
   claim result == (old count + size_of(term) <= max_parts)
   claim if result { count == old count + size_of(term) }

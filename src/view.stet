@@ -4,15 +4,11 @@ import extra/tui { Run, Style }
 import ./app { App }
 import ./comparison { outcome_text }
 import ./dialogs
-import ./familiar { labels }
-import ./layout { Piece }
 import ./paint
-import ./place { Place }
-import ./preview { preview }
-import ./step { Step, Tally }
-import ./strategy { Strategy, redex_count, redex_number }
-import ./term { max_parts, part_count }
-import ./trail { Trail }
+import ./scene { Drawing, Pick, Scene }
+import ./step { Tally }
+import ./strategy { Strategy }
+import ./term { max_parts }
 
 const bold = Style { bold: true }
 const faint = Style { dim: true }
@@ -23,7 +19,8 @@ const warning = Style { color: :yellow, bold: true }
 // steps.
 const other_rows = 8
 
-// This runs again after every key or timer, so the state changes only inside a handler.
+// This runs again after every key or timer, so the state changes only inside a handler, apart from
+// the scene that's kept for the next time.
 pub fn show(edit app: App) {
   // A key goes to the first call that asks for it, and every scrolling list asks for PgUp and PgDn.
   // So this has to come before anything is drawn.
@@ -38,15 +35,14 @@ pub fn show(edit app: App) {
       wraps: false,
     )
 
-    remarks = remarks_on(app)
-
     // A term's rows leave room for the margins and a scrollbar.
-    term_rows = (rows - other_rows - remarks.size) / 2
-    room = Room { columns: max(columns - 3, 1), rows: max(term_rows, 2) }
-    if app.trail.now.selected is some(place) and app.trail.now.next_step() is some(next) {
-      next_step(app, next, place, remarks, room)
+    scene = app.scene(max(columns - 3, 1))
+    remarks = remarks_on(app, scene)
+    term_rows = max((rows - other_rows - remarks.size) / 2, 2)
+    if scene.pick is some(pick) {
+      next_step(app, scene, pick, remarks, term_rows)
     } else {
-      result(app, remarks, room)
+      result(app, scene, remarks, term_rows)
     }
 
     step_list(app, columns)
@@ -58,65 +54,52 @@ pub fn show(edit app: App) {
   dialogs.show(edit app)
 }
 
-// The most that one term may take up.
-data Room { columns: Size, rows: Size }
-
-fn next_step(app: App, next: Step, place: Place, remarks: [Run], room: Room) {
-  now = app.trail.now
-  shown = preview(next, place)
-
-  heading("Now", selection_text(app.trail, place))
-  term_box("now", app, app.notation.pieces(now.term, shown.before), room)
+// `term_rows` is the most that one term may take up.
+fn next_step(app: App, scene: Scene, pick: Pick, remarks: [Run], term_rows: Size) {
+  heading("Now", selection_text(pick, scene.redex_count, app.trail.strategy))
+  term_box("now", app, scene, scene.now, term_rows)
   remark_rows(remarks)
-  kind = if next.action is :substitution { "substitution" } else { "renaming, c chooses the name" }
-  heading("Next", kind)
-  indented(() => ui.text(shown.explanation))
-  if part_count(next.after) is none {
+  heading("Next", if pick.is_renaming { "renaming, c chooses the name" } else { "substitution" })
+  indented(() => ui.text(pick.explanation))
+  if pick.after is some(after) {
+    term_box("next", app, scene, after, term_rows)
+  } else {
     message = "This step can't be taken: the term would have over {max_parts.with_commas()} parts."
     indented(() => ui.text(message, style: warning))
-  } else {
-    term_box("next", app, app.notation.pieces(next.after, shown.after), room)
   }
 }
 
 // With no step to show, the term is either finished or one at which the strategy has stopped.
-fn result(app: App, remarks: [Run], room: Room) {
-  now = app.trail.now
-  is_finished = now.is_finished()
-
-  heading("Now", if is_finished { "finished" } else { "stopped" })
-  term_box("now", app, app.notation.pieces(now.term), Room { ..room, rows: 2 * room.rows })
+fn result(app: App, scene: Scene, remarks: [Run], term_rows: Size) {
+  heading("Now", if scene.is_finished { "finished" } else { "stopped" })
+  term_box("now", app, scene, scene.now, 2 * term_rows)
   remark_rows(remarks)
-  if is_finished {
+  if scene.is_finished {
     indented(() => ui.text("Finished: no reduction remains anywhere inside it.", style: good))
   } else {
-    remaining = redex_count(now.term).with_noun("reduction remains", "reductions remain")
+    remaining = scene.redex_count.with_noun("reduction remains", "reductions remain")
     message = "{app.trail.strategy.title} stops here, but {remaining}. ← →, o or i go on."
     indented(() => ui.text(message, style: warning))
   }
 }
 
-fn selection_text(trail: Trail, place: Place) -> Text {
-  term = trail.now.term
-  count = redex_count(term)
+fn selection_text(pick: Pick, count: Int, followed: Strategy) -> Text {
   if count == 1 { return "the only reduction" }
 
-  choosers = Strategy.all.filter(strategy => strategy.choose(term) == place)
-  chooser = match choosers {
+  chooser = match pick.choosers {
     [] => "your own pick"
-    _ if choosers.has(trail.strategy) => "{trail.strategy.title}'s pick"
+    _ if pick.choosers.has(followed) => "{followed.title}'s pick"
     [first, ..] => "{first.title}'s pick"
   }
 
-  "reduction {redex_number(term, place) + 1} of {count}, {chooser}"
+  "reduction {pick.number + 1} of {count}, {chooser}"
 }
 
 // What's said below the term under Now, a row for each.
-fn remarks_on(app: App) -> List<Run> {
+fn remarks_on(app: App, scene: Scene) -> List<Run> {
   var remarks = List<Run>()
-  known = labels(app.trail.now.term, app.library)
-  if not known.is_empty() {
-    remarks.push(Run { text: "= {known.join(" = ")}", style: good })
+  if not scene.labels.is_empty() {
+    remarks.push(Run { text: "= {scene.labels.join(" = ")}", style: good })
   }
 
   if app.trail.now.move is :run(strategy, outcome) and outcome is :loops | :too_large | :gave_up {
@@ -137,9 +120,9 @@ fn remark_rows(remarks: [Run]) {
 
 // A term that's too tall scrolls. It opens at a name that the student chose, or else where its
 // marks begin.
-fn term_box(name: Str, app: App, pieces: [Piece], room: Room) {
-  rows = paint.rows(pieces, room.columns)
-  height = min(rows.size, room.rows)
+fn term_box(name: Str, app: App, scene: Scene, drawing: Drawing, max_rows: Size) {
+  Drawing { pieces, rows } = drawing
+  height = min(rows.size, max_rows)
   ui.scroll_list(name, rows.size, takes_focus: false, height: :fixed(height), index => {
     row = rows[index]
     indented(() => ui.styled_text(row.runs(pieces), wraps: false))
@@ -150,7 +133,7 @@ fn term_box(name: Str, app: App, pieces: [Piece], room: Room) {
   signs = rows.find_where(row => row.is_signs and row.end > (new_name else 0))
   top = if signs is some(index) { index - 1 } else { 0 }
   is_new = ui.after(name, 0s)
-  pick = if now.selected is some(place) { redex_number(now.term, place) } else { -1 }
+  pick = scene.pick?.number else -1
   choice = if new_name is none { 0 } else { app.names_accepted }
   showing = "{app.source.text} {app.trail.stage_count()} {pick} {choice} {top}"
   has_moved = ui.has_changed(name, showing)

@@ -1,10 +1,13 @@
 // A Session runs the view with no terminal.
 import ./attempt { Attempt }
+import ./familiar { labels }
 import ./library { Library }
 import ./model { nameless, successors }
+import ./preview { preview }
 import ./samples { Sketch, read_with, written }
-import ./term { Term }
+import ./term { Term, part_count }
 import ./tokens { expected_signs, tokens }
+import ./trail { Trail }
 
 const left = "\x1b[D"
 const right = "\x1b[C"
@@ -1290,4 +1293,16 @@ test "a name of any length is kept whole, and leaves room for the rows and a lin
   expect screen.counts("your steps") == "0 substitutions 0 renamings so far"
   _ = screen.press("\r")
   expect screen.app.trail.now.move == :renaming("y", name)
+}
+
+test "the terms are written afresh when the width, the names or the definitions change" {
+  text = "g I (K 1) {"filler ".repeat(20)}"
+  var screen = Screen.new(text)
+  screen.session.resize((120, 24))
+  expect screen.terms() == Screen.new(text, (120, 24)).terms()
+  expect screen.press("n").contains("\n g (λx.x) ((λx.λy.x) (λf.λx.f x)) filler")
+
+  screen = Screen.new("λa. a a a")
+  _ = screen.press("tthrice = λx. x x x\r")
+  expect screen.press(escape).contains("\n = thrice\n")
 }

@@ -1306,3 +1306,15 @@ test "the terms are written afresh when the width, the names or the definitions 
   _ = screen.press("tthrice = λx. x x x\r")
   expect screen.press(escape).contains("\n = thrice\n")
 }
+
+test "in a tall term, a renaming opens at its λ, and the arrows still reach both ends" {
+  var screen = Screen.new("(λx. g {"alpha beta gamma delta ".repeat(12)}(λy. x y)) y")
+  (now, next) =
+    (screen.section("Now", "Next").join("\n"), screen.section("Next", "Steps").join("\n"))
+  expect now.contains("(λy.x y)") and now.contains("─!!!▲─!─")
+  expect next.contains("(λy1.x y1)") and next.contains("─++++▲─++─")
+
+  _ = screen.press(up.repeat(10))
+  expect screen.section("Now", "Next")[0].starts_with(" (λx.g alpha")
+  expect screen.section("Next", "Steps")[1].starts_with(" (λx.g alpha")
+}

@@ -1318,3 +1318,70 @@ test "in a tall term, a renaming opens at its λ, and the arrows still reach bot
   expect screen.section("Now", "Next")[0].starts_with(" (λx.g alpha")
   expect screen.section("Next", "Steps")[1].starts_with(" (λx.g alpha")
 }
+
+// The signs below the first place in the lines that has `text`.
+fn signs_below(lines: [Text], text: Str) -> Text? {
+  index = try lines.find_where(line => line.contains(text))
+  column = lines[index].cut_text(text).0.char_count()
+  signs = (try lines.get(index + 1)).char_list()[column..column + text.char_count()]
+  signs.map(sign => "{sign}").join("")
+}
+
+// No two λs of the term may have the same name.
+fn Screen.expect_renaming_in_view(edit self) {
+  :renaming(_, from, to) = @app.trail.now.next_step()?.action else return
+  (old_binder, new_binder) = ("λ{from}.", "λ{to}.")
+  expect signs_below(@section("Now", "Next"), old_binder) == "!".repeat(old_binder.char_count())
+  expect signs_below(@section("Next", "Steps"), new_binder) == "+".repeat(new_binder.char_count())
+}
+
+// The ways in which a step comes to be shown.
+table Opening | typed: Str {
+  step        | "\r"
+  undo        | "u"
+  restart     | "r"
+  pick        | right
+  strategy    | "i"
+  name        | "cmine\r"
+  same_term   | "l\r"
+}
+
+type Words = Int where 0 <= it <= 60
+
+test "every renaming opens with its λ in view under Now and Next, however it's reached" (
+  gaps: [Words; 5],
+  openings: List<Opening>,
+  columns: FullColumns,
+  rows: FullRows,
+) {
+  set_time_limit(120s)
+  [a, b, c, d, e] = gaps.map(count => "filler ".repeat(count)) else panic("there are five")
+  text = "g {a} ((λx. g {b} (λy. g {c} (λz. x y z))) (y z)) {d} ((λp. g {e} (λq. p q)) q) {a}"
+  var screen = Screen.new(text, (columns, rows))
+  screen.expect_renaming_in_view()
+  for opening in openings.first_items(6) {
+    before = copy screen.app.trail.now
+    if opening == :name and before.next_clash() is none { continue }
+    _ = screen.press(down.repeat(3))
+    _ = screen.press(opening.typed)
+    if screen.app.dialog is not none { _ = screen.press(escape) }
+    if screen.app.trail.now != before or opening == :same_term { screen.expect_renaming_in_view() }
+  }
+}
+
+test "so does one with a long list of names still to rename" {
+  names = List.filled_by(each(40, 400), i => "v{i}x").join(" ")
+  var screen = Screen.new("(λx. g {"filler ".repeat(60)} (λ{names}. x)) ({names})")
+  for _ in 0..3 {
+    screen.expect_renaming_in_view()
+    _ = screen.press("\r")
+  }
+}
+
+test "a substitution opens at the start of its reduction" {
+  filler = "filler ".repeat(60)
+  var screen = Screen.new("top {filler} ((λx. g {filler} (λy. x y)) y)")
+  _ = screen.press("\r")
+  expect screen.section("Now", "Next")[0].contains("((λx.")
+  expect not screen.press("").contains("λy1.")
+}

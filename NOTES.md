@@ -20,6 +20,7 @@
 13. Choosing a name takes no step, and never changes the four strategies' rows.
 14. A line joins the entry above it only if no blank line comes between them, and it's indented further however wide a tab is.
 15. Going faster changes no term, count, label or verdict.
+16. Every renaming opens with the λ that it renames in view.
 
 ## Other rules
 - A term of more than 20,000 parts (variables, λs and applications) is refused, and a strategy gives up after 100,000 substitutions. The program says so each time, and never calls such a term finished.
@@ -45,5 +46,5 @@
 - A run to the end is one line in the list of steps, and one undo takes all of it back. It leaves the strategy's pick selected, or nothing at a stop, even if it couldn't take a step.
 - PgUp and PgDn move Steps by as many lines as are showing, and stop at step 0 and at the newest step. They never move the terms under Now and Next, and ↑ and ↓ never move Steps. While a box is open, none of them moves what's behind it.
 - Taking a step, finishing, undoing, restarting or opening another term brings the newest line of Steps into view. A key that takes no step, such as Enter on a finished term, leaves Steps where it is.
-- A tall term scrolls to its marks at each new step or pick, and gives up rows to the remarks below it. Under Next, it scrolls to a name that I've chosen. A list of names to rename, a label or a single name that's too long for the screen is cut short with an ellipsis.
+- A tall term scrolls to its marks at each new step or pick, and gives up rows to the remarks below it. For a substitution, that's where the marks begin. For a renaming, it's the row of the λ, under Now and Next, and both go back there when I choose a name or open the same term again. A list of names to rename, a label or a single name that's too long for the screen is cut short with an ellipsis.
 - Terms and definitions that are typed in last until the program ends. Nothing is saved.

@@ -26,8 +26,9 @@ pub type App {
   pub listed: Size,
   pub draft: Text = "",
   pub name_draft: Text = "",
-  // This lets the screen tell that a name was just chosen, even if it's the same one again.
-  pub readonly names_accepted: Int = 0,
+  // This lets the screen tell that a name was just chosen or a term opened, even the same one
+  // again.
+  pub readonly openings: Int = 0,
   pub reply: Reply? = none,
   last_scene: Frozen<Scene>? = none,
 }
@@ -51,7 +52,7 @@ pub fn App.new(library: Frozen<Library>, start: Size, strategy: Strategy = :oute
 // Changes to another exercise, and keeps the student's settings.
 pub fn App.open(edit self, index: Size) {
   uses_names = @notation.uses_names
-  self = App.new(@library, index, @trail.strategy)
+  self = App { ..App.new(@library, index, @trail.strategy), openings: @openings + 1 }
   @notation.uses_names = uses_names
 }
 
@@ -96,7 +97,7 @@ pub fn App.submit_name(edit self) {
     @reply = :problem(clash.explain(objection, name))
   } else {
     @dialog = none
-    @names_accepted += 1
+    @openings += 1
   }
 }
 

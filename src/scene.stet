@@ -10,8 +10,8 @@ import ./strategy { Strategy, redex_count, redex_number }
 import ./term { part_count }
 import ./trail { Stage }
 
-// A term, written out and wrapped.
-pub data Drawing { pieces: List<Piece>, rows: List<Row> }
+// A term, written out and wrapped. If it's too tall, it opens at the row `top`.
+pub data Drawing { pieces: List<Piece>, rows: List<Row>, top: Size }
 
 // The selected redex, and its next step.
 pub data Pick {
@@ -83,6 +83,13 @@ pub fn Scene.is_of(
   @columns == columns and @stage == stage and @notation == notation and @library == library
 }
 
+// It opens at the λ that's being renamed, or else where its marks begin. That λ is the leftmost
+// that clashes, so no other piece with either of these marks comes before it.
 fn drawing(take pieces: List<Piece>, columns: Size) -> Drawing {
-  Drawing { rows: rows(pieces, columns), pieces }
+  wrapped = rows(pieces, columns)
+  wanted = pieces.find_where(piece => piece.mark is some(:clash | :renamed))
+    else pieces.find_where(piece => piece.mark is not none)
+    else 0
+  top = wrapped.find_where(row => row.end > wanted) else panic("every piece is on a row")
+  Drawing { pieces, rows: wrapped, top }
 }

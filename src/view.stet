@@ -118,24 +118,24 @@ fn remark_rows(remarks: [Run]) {
   for remark in remarks { indented(() => ui.label(remark.text, style: remark.style)) }
 }
 
-// A term that's too tall scrolls. It opens at a name that the student chose, or else where its
-// marks begin.
+// A term that's too tall scrolls, and goes back to its drawing's `top` at each new step.
 fn term_box(name: Str, app: App, scene: Scene, drawing: Drawing, max_rows: Size) {
-  Drawing { pieces, rows } = drawing
+  Drawing { pieces, rows, top } = drawing
   height = min(rows.size, max_rows)
   ui.scroll_list(name, rows.size, takes_focus: false, height: :fixed(height), index => {
     row = rows[index]
     indented(() => ui.styled_text(row.runs(pieces), wraps: false))
   })
 
-  now = app.trail.now
-  new_name = pieces.find_where(piece => piece.mark == :renamed and now.chosen_name is not none)
-  signs = rows.find_where(row => row.is_signs and row.end > (new_name else 0))
-  top = if signs is some(index) { index - 1 } else { 0 }
   is_new = ui.after(name, 0s)
   pick = scene.pick?.number else -1
-  choice = if new_name is none { 0 } else { app.names_accepted }
-  showing = "{app.source.text} {app.trail.stage_count()} {pick} {choice} {top}"
+  renaming = if scene.pick?.is_renaming == true {
+    "{app.openings} {app.trail.now.chosen_name is none}"
+  } else {
+    ""
+  }
+
+  showing = "{app.source.text} {app.trail.stage_count()} {pick} {renaming} {top}"
   has_moved = ui.has_changed(name, showing)
   if is_new or has_moved { ui.scroll_to(name, top) }
 }

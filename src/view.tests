@@ -1279,7 +1279,8 @@ test "whatever names I try, the step that I take is the one that Next showed" (
 test "a tall term under Next scrolls to each name that I choose" {
   filler = "filler ".repeat(200)
   var screen = Screen.new("(λx. {filler} (λy. x y) {filler}) y")
-  expect not screen.press("").contains("λy1.")
+  expect screen.press("").contains("λy1.")
+  expect not screen.press(down.repeat(5)).contains("λy1.")
   for name in ["a", "b", "b"] {
     expect screen.choose(name).contains("λ{name}.")
     expect not screen.press(down.repeat(5)).contains("λ{name}.")

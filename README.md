@@ -47,6 +47,18 @@ A term is *finished* when no reduction remains anywhere inside it. A strategy ha
 
 The screen has a row of counts for each strategy. Their heading names the quickest of those that finished, as soon as no other could win or tie.
 
+### How long it takes
+A substitution takes about as long as its own function and argument are large, whatever is around them. So on most short terms that keep growing, such as `Y f`, `Y K`, `Y succ` and `Y (pair 1)`, a run or the rows meet the size limit in under a second. Two kinds of term are much slower. These times are for the rows, and a run takes about as long.
+
+| Kind | Example | Time |
+|-|-|-|
+| A λ is renamed on every round. Finding a new name looks at the whole term | `Y times` | 20 s |
+| The argument grows too, as when a recursion carries a result along | `Y (λr x. r (g x)) a` | 4 s |
+| The same, under a λ or with more parameters | `Y (λr x y. r (g x) y) a b` | 30 s |
+| | `Y (λr x y z w. r (g x) y z w) a b c d` | 70 s |
+
+At worst, all 100,000 substitutions are that large, which can take a few minutes. Keys work meanwhile, and Esc ends a run.
+
 ## Choosing a new name
 A renaming offers a name such as y1. To follow a book that writes `y'`, press c, type `y'` and press Enter. Next then shows your name, and Enter or Space takes the step. If a name would still clash, or would change the term, the prompt says why. Esc closes it.
 
@@ -105,12 +117,14 @@ These rules hold for every term. They're about the terms and counts that the pro
 - A strategy never starts on a term that's over the size limit.
 
 ## What's only tested
-- Reading terms and files, and that a definition has no free variable that a λ could capture. Generated sessions define names, hide them and define them again, and every term that's written out has to read back as itself. In the title and the lists, just the names that have changed have to be flagged.
+- Reading terms and files. In generated files, each line has to join just the entry that it would seem to at six widths of tab, and never one above a blank line.
+- That a definition has no free variable that a λ could capture. Generated sessions define names, hide them and define them again, and every term that's written out has to read back as itself. In the title and the lists, just the names that have changed have to be flagged.
 - The marks, the number of copies, the explanations, the colors and the labels. These are compared with separate models, on every small term or on generated ones.
 - That the screen says what was worked out. Tests read Now, Next, Steps and the strategies' rows off it, and check that the term under Next becomes the term under Now, and when it says "Finished" or "stops here". The wording of the verdict is checked on examples.
 - That the prompt accepts just what could be written after a λ, the reasons that it gives, that Next shows the chosen name, and that choosing leaves the strategies' rows alone.
-- That each key does what the help says, which reduction ← and → move to, that a new step's marks and text are in view, that every step can be scrolled into view, and that scrolling leaves your term, selection and counts alone.
+- That each key does what the help says, which reduction ← and → move to, that a new step's marks and text are in view, that a renaming opens at its λ, that every step can be scrolled into view, and that scrolling leaves your term, selection and counts alone.
 - The values of the limits in NOTES.md, and that the largest terms and the longest runs neither hang the program nor crash it.
+- Speed. Scripts time the rows on Y of each standard definition, and the keys, a run and the rows with a large term under Now. Loose limits leave room for a slower machine, and the times above were measured by hand.
 
 ## The code
 | In src/ | What it has |

@@ -85,12 +85,20 @@ pub fn Attempt.advance(edit self, budget: Int) {
   claim if budget > 0 and @outcome is :running { @step_count() > (old self).step_count() }
 
   var spent = 0
-  while @outcome is :running and spent < budget { spent += @take_step() }
+  while @outcome is :running and spent < budget {
+    invariant if spent > 0 { @step_count() > (old self).step_count() }
+    invariant 0 <= @step_count() - (old self).step_count() <= min(spent, max(budget, 0))
+
+    spent += @take_step()
+  }
 }
 
 // Returns about how many parts it had to look at, or 0 if it took no step.
 fn Attempt.take_step(edit self) -> Int {
   require @outcome is :running
+
+  claim result >= 0 and (result > 0 or @outcome is not :running)
+  claim @step_count() - (old self).step_count() == if result > 0 { 1 } else { 0 }
 
   // A return to the landmark is noticed at once.
   claim if @tally.substitutions > old @tally.substitutions {

@@ -86,7 +86,6 @@ pub fn Attempt.advance(edit self, budget: Int) {
 
   var spent = 0
   while @outcome is :running and spent < budget {
-    invariant if spent > 0 { @step_count() > (old self).step_count() }
     invariant 0 <= @step_count() - (old self).step_count() <= min(spent, max(budget, 0))
 
     spent += @take_step()

@@ -77,6 +77,6 @@ proof fn a_shape_has_the_size(term: Term) { claim shape_size(shape(term)) == siz
 pub proof fn same_shape_same_size(a: Term, b: Term) {
   claim if shape(a) == shape(b) { size_of(a) == size_of(b) }
 
-  a_shape_has_the_size(a)
-  a_shape_has_the_size(b)
+  a_shape_has_the_size(a)  // Each term is as large as its shape,
+  a_shape_has_the_size(b)  // and they have the same one.
 }

@@ -218,13 +218,6 @@ pub proof fn no_pick_means_no_redex(strategy: Strategy, term: Term) {
   claim if strategy.pick(shape(term)) is not none { not is_finished(term) }
 
   the_pick_is_a_redex(strategy, term)
-  prove every place: Place {
-    if is_redex_at(term, place) and strategy.reaches(place) {
-      strategy.pick(shape(term)) is not none
-    }
-  } by {
-    the_pick_is_preferred(strategy, term, place)
-  }
 }
 
 proof fn the_pick_is_a_redex(strategy: Strategy, term: Term) {

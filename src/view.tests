@@ -8,68 +8,9 @@ import ./samples { Sketch, read_with, written }
 import ./term { Term, part_count }
 import ./tokens { expected_signs, tokens }
 import ./trail { Trail }
-
-const left = "\x1b[D"
-const right = "\x1b[C"
-const up = "\x1b[A"
-const down = "\x1b[B"
-const page_up = "\x1b[5~"
-const page_down = "\x1b[6~"
-const escape = "\x1b"
-
-type Screen { app: App, session: ui.Session }
-
-fn Screen.new(text: Str, size: (Int, Int) = (80, 24)) -> Screen {
-  var library = Library.standard()
-  _ = library.add(text)
-  start = library.exercises.size - 1
-  var screen = Screen { app: App.new(Frozen.of(library), start), session: ui.Session.new(size) }
-  _ = screen.press("")
-  screen
+import ./view/screen {
+  Screen, down, escape, large, left, numbers, page_down, page_up, pasted, right, stopped, up,
 }
-
-fn Screen.frame(edit self) -> tui.Frame {
-  edit app = @app
-  @session.render((edit provider) => with ui.View = edit provider { show(edit app) })
-}
-
-// Returns the screen's text, without the lines that fill out its headings.
-fn Screen.press(edit self, keys: Str) -> Text {
-  @session.send_keys(keys)
-  text = @frame().text().replace("━", "")
-  text.lines().map(line => line.trim_end()).join("\n")
-}
-
-fn Screen.tick(edit self) {
-  @session.advance(10ms)
-  _ = @frame()
-}
-
-// Lets the background work end.
-fn Screen.settle(edit self) -> Text {
-  while @app.has_work() { @tick() }
-  @press("")
-}
-
-// The lines between two headings.
-fn Screen.section(edit self, heading: Str, next_heading: Str) -> List<Text> {
-  lines = @frame().text().lines().map(line => copy line)
-  start = lines.find_where(line => line.starts_with("━━ {heading} ")) else panic("no {heading}")
-  end = lines.find_where(line => line.starts_with("━━ {next_heading} "))
-    else panic("no {next_heading}")
-  copy lines[start + 1..end]
-}
-
-// What's shown under Now and Next.
-fn Screen.terms(edit self) -> List<Text> { @section("Now", "Steps") }
-
-// Returns the numbers of the steps that are in view after these keys.
-fn Screen.steps_after(edit self, keys: Str) -> List<Int> {
-  @session.send_keys(keys)
-  @section("Steps", "Strategies").filter_map(line => line.words().first()?.to_int())
-}
-
-fn numbers(first: Int, last: Int) -> List<Int> { List.filled_by(last - first + 1, i => first + i) }
 
 test "a clash is shown, then renamed, and only then substituted" {
   var screen = Screen.new("(λx y. x y x) (y z)")
@@ -640,8 +581,6 @@ fn Screen.has_small_step(self) -> Bool {
   [@app.trail.now.term, next.after].all(term => part_count(term) is some(count) and count <= 200)
 }
 
-const large = (140, 70)
-
 table Choice | typed: Str {
   same       | ""
   left       | left
@@ -680,13 +619,6 @@ test "it does on the way through the standard terms, nested clashes and a late l
       if screen.has_small_step() { screen.check_step() }
     }
   }
-}
-
-// The words of a row under Strategies, after its title.
-fn Screen.counts(edit self, title: Str) -> Text {
-  table = @press("").cut_text(" Strategies · ").1 else panic("no Strategies")
-  row = table.lines()[1..].first_where(line => line.contains(title)) else panic("no {title}")
-  (row.cut_text(title).1 else panic("the row has its title")).words().list().join(" ")
 }
 
 table key_for(strategy: Strategy) -> Str {
@@ -754,8 +686,6 @@ test "Backspace undoes, as u does" {
   shown = screen.press("\r")
   expect screen.press("\r\x7f") == shown
 }
-
-fn pasted(text: Str) -> Text { "\x1b[200~{text}\x1b[201~" }
 
 test "lines that are pasted together aren't run into one entry" {
   var screen = Screen.new("x")
@@ -910,17 +840,6 @@ test "a name in the title or a list is flagged just when it would now be read as
   for _, typed in definitions { expect defined.contains("│ {screen.expected_line(typed)} ") }
 }
 
-// Each strategy's substitutions and outcome, in the order of the rows.
-fn Screen.outcomes(edit self) -> List<Text> {
-  Strategy.all.map(strategy => {
-    counts = @counts(strategy.title)
-    words = counts.words().list()
-    "{words[0]} {words[4..].join(" ")}"
-  })
-}
-
-fn stopped(substitutions: Int) -> Text { "{substitutions} stopped, not finished" }
-
 test "call-by-value stops short of a sum, and outermost-first goes on from there" {
   var screen = Screen.new("plus 2 3")
   expect screen.settle().contains("Strategies · quickest: outermost-first, innermost-first\n")
@@ -1068,8 +987,6 @@ test "at 80 by 24, the rows and the keys fit below any term, with a line of Step
     """)
   expect screen.steps_after("").last() == screen.app.trail.now.tally.steps()
 }
-
-fn Screen.choose(edit self, name: Str) -> Text { @press("c{name}\r") }
 
 const asking = "Choose a new name for λ"
 
@@ -1219,8 +1136,6 @@ test "a definition is spelled out inside a λ that I give its name" {
   var screen = Screen.new("(λx y. x y I) y I")
   expect screen.choose("I").contains("\n (λx.λI.x I (λx.x)) y I\n")
 }
-
-fn Screen.rows(edit self) -> List<Text> { Strategy.all.map(strategy => @counts(strategy.title)) }
 
 test "a run goes on from my name, and the strategies' rows don't change" {
   var screen = Screen.new("2 2")

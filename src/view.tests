@@ -9,7 +9,8 @@ import ./term { Term, part_count }
 import ./tokens { expected_signs, tokens }
 import ./trail { Trail }
 import ./view/screen {
-  Screen, down, escape, large, left, numbers, page_down, page_up, pasted, right, stopped, up,
+  Screen, down, escape, heading_row, large, left, numbers, page_down, page_up, pasted, right,
+  stopped, up,
 }
 
 test "a clash is shown, then renamed, and only then substituted" {
@@ -218,7 +219,7 @@ test "the verdict doesn't wait for a strategy that has already lost" {
 test "f finishes the term, and one undo takes that back" {
   var screen = Screen.new("factorial 3")
   _ = screen.press("\rf")
-  while screen.app.run is not none { screen.tick() }
+  screen.wait_for_run()
   shown = screen.press("")
   expect shown.contains(" = 6\n Finished") and shown.contains(" 694 ⋯ outermost")
   expect shown.contains("your steps          694 substitutions")
@@ -239,7 +240,7 @@ test "a run that loops or meets a limit is said to have ended, and not to have s
 
   screen = Screen.new("factorial 3")
   _ = screen.press("vf")
-  while screen.app.run is not none { screen.tick() }
+  screen.wait_for_run()
   expect screen.press("").contains("\n The run ended: call-by-value grew past 20,000 parts.\n")
 }
 
@@ -379,7 +380,7 @@ fn Screen.check_key(edit self, key: HelpKey) {
   (terms, before) = (@terms(), @steps_after(""))
   asks_for_name = key == :new_name and @press("").contains("c chooses the name")
   _ = @press(key.typed)
-  while @app.run is not none { @tick() }
+  @wait_for_run()
   if asks_for_name or key is :prompt | :exercises | :definitions | :help {
     expect @app.dialog?.name == key.name
     for behind in [page_up, page_down, down, page_up, escape] { _ = @press(behind) }
@@ -465,9 +466,9 @@ fn is_signs(line: Str) -> Bool {
 
 // Reads the term under Now or Next, which has to fit on the screen.
 fn Screen.read(edit self, heading: Str) -> Reading {
-  rows = @frame().runs()
+  frame = @frame()
+  (rows, top) = (frame.runs(), heading_row(frame, heading))
   lines = rows.map(row => row.map(run => run.text).join(""))
-  top = lines.find_where(line => line.starts_with("━━ {heading} ")) else panic("no {heading}")
   var reading = Reading { text: "", glyphs: [] }
   first = top + if heading == "Next" { 2 } else { 1 }  // Next begins with its explanation.
   for index in first..lines.size {

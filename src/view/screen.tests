@@ -46,7 +46,12 @@ pub fn Screen.tick(edit self) {
   _ = @frame()
 }
 
-// Lets the background work end.
+// Lets a run end, but not the rows.
+pub fn Screen.wait_for_run(edit self) {
+  while @app.run is not none { @tick() }
+}
+
+// Lets all the background work end.
 pub fn Screen.settle(edit self) -> Text {
   while @app.has_work() { @tick() }
   @press("")
@@ -54,13 +59,16 @@ pub fn Screen.settle(edit self) -> Text {
 
 pub fn Screen.choose(edit self, name: Str) -> Text { @press("c{name}\r") }
 
+pub fn heading_row(frame: tui.Frame, heading: Str) -> Size {
+  frame.text().lines().find_where(line => line.starts_with("━━ {heading} "))
+    else panic("no {heading}")
+}
+
 // The lines between two headings.
 pub fn Screen.section(edit self, heading: Str, next_heading: Str) -> List<Text> {
-  lines = @frame().text().lines().map(line => copy line)
-  start = lines.find_where(line => line.starts_with("━━ {heading} ")) else panic("no {heading}")
-  end = lines.find_where(line => line.starts_with("━━ {next_heading} "))
-    else panic("no {next_heading}")
-  copy lines[start + 1..end]
+  frame = @frame()
+  (start, end) = (heading_row(frame, heading), heading_row(frame, next_heading))
+  frame.text().lines()[start + 1..end].map(line => copy line)
 }
 
 // What's shown under Now and Next.
@@ -74,8 +82,9 @@ pub fn Screen.steps_after(edit self, keys: Str) -> List<Int> {
 
 // The words of a row under Strategies, after its title.
 pub fn Screen.counts(edit self, title: Str) -> Text {
-  table = @press("").cut_text(" Strategies · ").1 else panic("no Strategies")
-  row = table.lines()[1..].first_where(line => line.contains(title)) else panic("no {title}")
+  frame = @frame()
+  (text, first) = (frame.text(), heading_row(frame, "Strategies") + 1)
+  row = text.lines()[first..].first_where(line => line.contains(title)) else panic("no {title}")
   (row.cut_text(title).1 else panic("the row has its title")).words().list().join(" ")
 }
 

@@ -582,17 +582,12 @@ fn Screen.has_small_step(self) -> Bool {
   [@app.trail.now.term, next.after].all(term => part_count(term) is some(count) and count <= 200)
 }
 
-table Choice | typed: Str {
-  same       | ""
-  left       | left
-  right      | right
-  outermost  | "o"
-  innermost  | "i"
-  by_name    | "b"
-  by_value   | "v"
-  names      | "n"
-  undo       | "u"
-}
+// What can be pressed between two steps, to change which is shown or how it's written.
+type Choice = HelpKey
+  where it is :left | :right | :outermost | :innermost | :by_name | :by_value | :names | :undo | :up
+
+// Scrolling leaves the step as it is.
+const no_choice: Choice = :up
 
 test "the term under Next becomes the term under Now, in its colors and with its marks" (
   body: Sketch,
@@ -603,7 +598,7 @@ test "the term under Next becomes the term under Now, in its colors and with its
   text = written(Sketch.redex(:x, body, argument).term())
   var screen = Screen.new("{text} (K y 2)", large)
   if spells_out { _ = screen.press("n") }
-  for choice in [Choice.same] + choices.first_items(5) {
+  for choice in [no_choice] + choices.first_items(5) {
     _ = screen.press(choice.typed)
     if not screen.has_small_step() { return }
     screen.check_step()
@@ -622,11 +617,8 @@ test "it does on the way through the standard terms, nested clashes and a late l
   }
 }
 
-table key_for(strategy: Strategy) -> Str {
-  :outermost => "o"
-  :innermost => "i"
-  :by_name   => "b"
-  :by_value  => "v"
+fn HelpKey.of(strategy: Strategy) -> HelpKey {
+  HelpKey.from_name(strategy.name) else panic("a strategy's key has its name")
 }
 
 test "a strategy's row is what I get with Enter or with f, whatever I did before restarting" (
@@ -638,7 +630,7 @@ test "a strategy's row is what I get with Enter or with f, whatever I did before
   var screen = Screen.new(written(Sketch.redex(:x, body, argument).term()))
   if not screen.has_small_step() { return }
   for choice in detour.first_items(2) { _ = screen.press("{choice.typed}\r") }
-  _ = screen.press("{key_for(strategy)}r")
+  _ = screen.press("{HelpKey.of(strategy).typed}r")
 
   var substitutions = 0, renamings = 0
   while screen.press("").contains(" Next · ") {
@@ -1252,16 +1244,9 @@ fn Screen.expect_renaming_in_view(edit self) {
   expect signs_below(@section("Next", "Steps"), new_binder) == "+".repeat(new_binder.char_count())
 }
 
-// The ways in which a step comes to be shown.
-table Opening | typed: Str {
-  step        | "\r"
-  undo        | "u"
-  restart     | "r"
-  pick        | right
-  strategy    | "i"
-  name        | "cmine\r"
-  same_term   | "l\r"
-}
+// The keys by which a step comes to be shown.
+type Opening = HelpKey
+  where it is :enter | :undo | :restart | :right | :innermost | :new_name | :exercises
 
 type Words = Int where 0 <= it <= 60
 
@@ -1278,11 +1263,13 @@ test "every renaming opens with its λ in view under Now and Next, however it's 
   screen.expect_renaming_in_view()
   for opening in openings.first_items(6) {
     before = copy screen.app.trail.now
-    if opening == :name and before.next_clash() is none { continue }
+    if opening == :new_name and before.next_clash() is none { continue }
     _ = screen.press(down.repeat(3))
     _ = screen.press(opening.typed)
+    if opening == :new_name { _ = screen.press("mine\r") }
+    if opening == :exercises { _ = screen.press("\r") }  // This opens the same term again.
     if screen.app.dialog is not none { _ = screen.press(escape) }
-    if screen.app.trail.now != before or opening == :same_term { screen.expect_renaming_in_view() }
+    if screen.app.trail.now != before or opening == :exercises { screen.expect_renaming_in_view() }
   }
 }
 

@@ -1,5 +1,4 @@
 // A Session runs the view with no terminal.
-import ./attempt { Attempt }
 import ./familiar { labels }
 import ./library { Library }
 import ./model { nameless, successors }
@@ -7,7 +6,7 @@ import ./preview { preview }
 import ./samples { Sketch, read_with, written }
 import ./term { Term, part_count }
 import ./tokens { expected_signs, tokens }
-import ./trail { Trail }
+import ./view/help_keys { Choice, HelpKey, check_key, no_choice }
 import ./view/screen {
   Screen, down, escape, heading_row, large, left, numbers, page_down, page_up, pasted, right,
   stopped, up,
@@ -305,31 +304,6 @@ test "any keys on any screen leave it truthful about finishing" (
   }
 }
 
-// The keys that the help names. Those in the last four rows open a box, as c does at a renaming.
-table HelpKey | typed: Str {
-  enter       | "\r"
-  space       | " "
-  undo        | "u"
-  restart     | "r"
-  left        | left
-  right       | right
-  finish      | "f"
-  outermost   | "o"
-  innermost   | "i"
-  by_name     | "b"
-  by_value    | "v"
-  names       | "n"
-  up          | up
-  down        | down
-  page_up     | page_up
-  page_down   | page_down
-  new_name    | "c"
-  prompt      | "t"
-  exercises   | "l"
-  definitions | "d"
-  help        | "?"
-}
-
 // Terms that leave the steps anything from one row to most of the screen.
 type Start = short | tall | tall_loop | long_explanation
 
@@ -341,76 +315,6 @@ fn Start.text(self) -> Text {
     :tall => "top (minus 3 3) {filler}"
     :tall_loop => "omega {filler}"
     :long_explanation => "(λx {names}. x) ({names})"
-  }
-}
-
-// The number of each line of Steps, whether or not it's in view.
-fn step_numbers(trail: Trail) -> List<Int> {
-  List.filled_by(trail.stage_count(), index => trail.stage(index).tally.steps())
-}
-
-// The student's term, selection and counts after a key, as the help has it.
-fn trail_after(take trail: Trail, key: HelpKey) -> Trail {
-  match key {
-    :enter | :space => trail.take_step()
-    :undo => trail.undo()
-    :restart => trail.restart()
-    :left => trail.move_selection(-1)
-    :right => trail.move_selection(1)
-    :outermost => trail.follow(:outermost)
-    :innermost => trail.follow(:innermost)
-    :by_name => trail.follow(:by_name)
-    :by_value => trail.follow(:by_value)
-    :finish => {
-      trail.forget_name()
-      var attempt = Attempt.new(trail.strategy, trail.now.term)
-      attempt.advance(Int.max_value())
-      trail.take_run(attempt)
-    }
-    :names | :up | :down | :page_up | :page_down => {}
-    :new_name | :prompt | :exercises | :definitions | :help => {}
-  }
-
-  trail
-}
-
-// Presses a key, and checks what it did to the student's work and to the screen.
-fn Screen.check_key(edit self, key: HelpKey) {
-  (trail, uses_names) = (copy @app.trail, @app.notation.uses_names)
-  (terms, before) = (@terms(), @steps_after(""))
-  asks_for_name = key == :new_name and @press("").contains("c chooses the name")
-  _ = @press(key.typed)
-  @wait_for_run()
-  if asks_for_name or key is :prompt | :exercises | :definitions | :help {
-    expect @app.dialog?.name == key.name
-    for behind in [page_up, page_down, down, page_up, escape] { _ = @press(behind) }
-  }
-
-  expect @app.trail == trail_after(trail, key) and @app.dialog is none
-  expect (@app.notation.uses_names != uses_names) == (key == :names)
-
-  // Steps shows at least one line, and leaves none out between its first and its last.
-  (all, after) = (step_numbers(@app.trail), @steps_after(""))
-  top = all.find(after[0]) else panic("step {after[0]} was never taken")
-  expect after == all[top..top + after.size]
-  was_following = before.last() == trail.now.tally.steps() and key != :page_up
-  if was_following or @app.trail.stage_count() != trail.stage_count() {
-    expect after.last() == all.last()
-  }
-
-  match key {
-    :page_up | :page_down => {
-      expect @terms() == terms and after.size == before.size
-      old_top = all.find(before[0]) else panic("scrolling lost step {before[0]}")
-      moved = if key == :page_up { old_top - top } else { top - old_top }
-      is_at_end = if key == :page_up { before[0] == 0 } else { before.last() == all.last() }
-      expect if is_at_end { moved == 0 } else { 1 <= moved <= before.size }
-    }
-    :up | :down => expect after == before
-    :new_name | :prompt | :exercises | :definitions | :help =>
-      expect after == before and @terms() == terms
-    :enter | :space | :finish if trail.now.selected is none => expect after == before
-    else => {}
   }
 }
 
@@ -428,29 +332,29 @@ test "every key does what the help says, and every step can be brought into view
   set_time_limit(120s)
   var screen = Screen.new(start.text(), (columns, rows))
   _ = screen.press("\r".repeat(taken))
-  for key in keys.first_items(12) { screen.check_key(key) }
+  for key in keys.first_items(12) { check_key(edit screen, key) }
 
   // A press moves by no more lines than are showing, so this passes every one.
-  while screen.steps_after("").first() != 0 { screen.check_key(:page_up) }
+  while screen.steps_after("").first() != 0 { check_key(edit screen, :page_up) }
   newest = screen.app.trail.now.tally.steps()
-  while screen.steps_after("").last() != newest { screen.check_key(:page_down) }
+  while screen.steps_after("").last() != newest { check_key(edit screen, :page_down) }
 }
 
 test "every key does what the help says after the steps were scrolled back" {
   set_time_limit(120s)
   var screen = Screen.new(each(Start.all).text())
   _ = screen.press("\r".repeat(each(20, 31)))
-  screen.check_key(:page_up)
-  screen.check_key(each(HelpKey.all))
+  check_key(edit screen, :page_up)
+  check_key(edit screen, each(HelpKey.all))
 }
 
 test "the arrows scroll a tall term both ways, whether or not it's finished" {
   var screen = Screen.new(Start.tall.text())
   _ = screen.press("\r".repeat(each(20, 31)) + page_up)
   terms = screen.terms()
-  screen.check_key(:down)
+  check_key(edit screen, :down)
   expect screen.terms() != terms
-  screen.check_key(:up)
+  check_key(edit screen, :up)
   expect screen.terms() == terms
 }
 
@@ -582,13 +486,6 @@ fn Screen.has_small_step(self) -> Bool {
   [@app.trail.now.term, next.after].all(term => part_count(term) is some(count) and count <= 200)
 }
 
-// What can be pressed between two steps, to change which is shown or how it's written.
-type Choice = HelpKey
-  where it is :left | :right | :outermost | :innermost | :by_name | :by_value | :names | :undo | :up
-
-// Scrolling leaves the step as it is.
-const no_choice: Choice = :up
-
 test "the term under Next becomes the term under Now, in its colors and with its marks" (
   body: Sketch,
   argument: Sketch,
@@ -615,10 +512,6 @@ test "it does on the way through the standard terms, nested clashes and a late l
       if screen.has_small_step() { screen.check_step() }
     }
   }
-}
-
-fn HelpKey.of(strategy: Strategy) -> HelpKey {
-  HelpKey.from_name(strategy.name) else panic("a strategy's key has its name")
 }
 
 test "a strategy's row is what I get with Enter or with f, whatever I did before restarting" (
@@ -760,7 +653,7 @@ test "on any screen, a step that's newly shown is in view with all of its text" 
   for key in keys.first_items(6) + [HelpKey.right, HelpKey.finish] {
     _ = screen.press(down.repeat(3))
     before = copy screen.app.trail.now
-    screen.check_key(key)
+    check_key(edit screen, key)
     if screen.app.trail.now != before { screen.expect_step_in_view() }
   }
 }
@@ -1081,7 +974,7 @@ test "a name that I haven't used is forgotten at just the keys that pick, run or
   key = each(HelpKey.all.filter(key => key is not :enter | :space))
   var screen = Screen.new("(λx y. x y x) (y z)")
   _ = screen.choose("a")
-  screen.check_key(key)
+  check_key(edit screen, key)
   if key == :finish { _ = screen.press("u") }
   forgets =
     key is :left | :right | :outermost | :innermost | :by_name | :by_value | :finish | :restart

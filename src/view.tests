@@ -3,13 +3,13 @@ import ./familiar { labels }
 import ./library { Library }
 import ./model { nameless, successors }
 import ./preview { preview }
-import ./samples { Sketch, read_with, written }
-import ./term { Term, part_count }
-import ./tokens { expected_signs, tokens }
+import ./samples { Sketch, written }
+import ./term { Term }
 import ./view/help_keys { Choice, HelpKey, check_key, no_choice }
+import ./view/reading { check_step, is_signs, read_term }
 import ./view/screen {
-  Screen, down, escape, heading_row, large, left, numbers, page_down, page_up, pasted, right,
-  stopped, up,
+  FullColumns, FullRows, Screen, Start, down, escape, large, left, numbers, page_down, page_up,
+  pasted, right, stopped, up,
 }
 
 test "a clash is shown, then renamed, and only then substituted" {
@@ -304,23 +304,7 @@ test "any keys on any screen leave it truthful about finishing" (
   }
 }
 
-// Terms that leave the steps anything from one row to most of the screen.
-type Start = short | tall | tall_loop | long_explanation
-
-fn Start.text(self) -> Text {
-  filler = "filler ".repeat(150)
-  names = List.filled_by(40, i => "v{i}").join(" ")
-  match self {
-    :short => "minus 3 3"
-    :tall => "top (minus 3 3) {filler}"
-    :tall_loop => "omega {filler}"
-    :long_explanation => "(λx {names}. x) ({names})"
-  }
-}
-
 type StepCount = Int where 0 <= it <= 40
-type FullColumns = Int where 80 <= it <= 120
-type FullRows = Int where 24 <= it <= 40
 
 test "every key does what the help says, and every step can be brought into view" (
   start: Start,
@@ -358,134 +342,6 @@ test "the arrows scroll a tall term both ways, whether or not it's finished" {
   expect screen.terms() == terms
 }
 
-// A character of a term on the screen, and the sign below it.
-data Glyph { char: Char, color: tui.Color, sign: Char }
-
-// A term as it's read off the screen. The glyphs leave out its spaces.
-data Reading { text: Text, glyphs: List<Glyph> }
-
-fn is_signs(line: Str) -> Bool {
-  not line.is_blank() and line.chars.all(c => " ─▲═×!+".contains("{c}"))
-}
-
-// Reads the term under Now or Next, which has to fit on the screen.
-fn Screen.read(edit self, heading: Str) -> Reading {
-  frame = @frame()
-  (rows, top) = (frame.runs(), heading_row(frame, heading))
-  lines = rows.map(row => row.map(run => run.text).join(""))
-  var reading = Reading { text: "", glyphs: [] }
-  first = top + if heading == "Next" { 2 } else { 1 }  // Next begins with its explanation.
-  for index in first..lines.size {
-    line = lines[index]
-    if ["━━", " = ", " This is", " Finished:", " call-by-"].any(start => line.starts_with(start)) {
-      break
-    }
-
-    if is_signs(line) { continue }
-
-    reading.text.add(line)
-    signs = if is_signs(lines[index + 1]) { lines[index + 1].char_list() } else { [] }
-    cells = rows[index].flat_map(run => run.text.char_list().map(char => (char, run.style.color)))
-    for column, (char, color) in cells {
-      if char != ' ' {
-        reading.glyphs.push(Glyph { char, color, sign: signs.get(column) else ' ' })
-      }
-    }
-  }
-
-  reading
-}
-
-fn Screen.term_of(self, text: Str) -> Term { read_with(@app.library, text) }
-
-// Checks the signs and the colors of a term that's spelled out in full.
-fn Reading.check(self, term: Term, signs: [Text]) {
-  var column = 0, colors = Map<Text, tui.Color>()
-  for index, token in tokens(term) {
-    if token.role is :binder(_) {
-      colors[token.path] = @glyphs[column].color
-      expect @glyphs[column].color != :usual
-    }
-
-    color: tui.Color = match token.role {
-      :binder(_) => colors[token.path]
-      :variable(some(path)) => colors[path]
-      else => :usual
-    }
-
-    for char in token.text.trim().chars {
-      expect @glyphs[column] == Glyph { char, color, sign: signs[index].char_list()[0] }
-      column += 1
-    }
-  }
-
-  expect column == @glyphs.size
-}
-
-// Presses Enter, and checks that it takes the step that the screen showed.
-fn Screen.check_step(edit self) {
-  (before, now, next) = (@press(""), @read("Now"), @read("Next"))
-  (from, to) = (@term_of(now.text), @term_of(next.text))
-  place = @app.trail.now.selected else panic("nothing is selected")
-  expect written(from) == written(@app.trail.now.term)
-
-  // The heading says which of the model's reductions it is.
-  all = successors(nameless(from))
-  number = numbers(1, all.size).find_where(n => before.contains("reduction {n} of {all.size},"))
-  expect before.contains("Now · the only reduction") == (all.size == 1)
-  expect (number is none) == (all.size == 1)
-  choosers = Strategy.all.filter(strategy => strategy.choose(from) == place)
-  if all.size > 1 {
-    expect before.contains(", your own pick") == choosers.is_empty()
-    named = if choosers.has(@app.trail.strategy) { @app.trail.strategy } else { choosers.first() }
-    for strategy in Strategy.all {
-      expect before.contains(", {strategy.title}'s pick") == (named == strategy)
-    }
-  }
-
-  is_renaming = before.contains("Next · renaming")
-  expect nameless(to) == if is_renaming { nameless(from) } else { all[number else 0] }
-
-  after = @press("\r")
-  arrived = @read("Now")
-  expect written(@term_of(arrived.text)) == written(to)
-  is_finished = successors(nameless(to)).is_empty()
-  expect after.contains("Finished:") == is_finished
-    and after.contains("Now · finished") == is_finished
-
-  known = labels(to, @app.library)
-  expect if known.is_empty() {
-    not after.contains("\n = ")
-  } else {
-    after.contains("\n = {known.join(" = ")}\n")
-  }
-
-  expect match @app.trail.now.repeats {
-    some(earlier) => after.contains("This is the same term as at step {earlier}.")
-    none => not after.contains("This is the same term")
-  }
-
-  // Steps has it too, unless its line is cut short.
-  words = @section("Steps", "Strategies").last_where(line => not line.is_blank())?.words().list()
-    else panic("no step is in view")
-  expect words[1] == if is_renaming { "rename" } else { "substitute" }
-  listed = words[if is_renaming { 3 } else { 2 }..].join(" ")
-  if not listed.contains("…") { expect written(@term_of(listed)) == written(to) }
-
-  if not @app.notation.uses_names {
-    signs = expected_signs(from, place, to)
-    now.check(from, signs.before)
-    next.check(to, signs.after)
-    expect arrived.glyphs.map(glyph => glyph.color) == next.glyphs.map(glyph => glyph.color)
-  }
-}
-
-// Whether the terms under Now and Next are sure to fit on a large screen, with nothing to scroll.
-fn Screen.has_small_step(self) -> Bool {
-  next = @app.trail.now.next_step() else return false
-  [@app.trail.now.term, next.after].all(term => part_count(term) is some(count) and count <= 200)
-}
-
 test "the term under Next becomes the term under Now, in its colors and with its marks" (
   body: Sketch,
   argument: Sketch,
@@ -498,7 +354,7 @@ test "the term under Next becomes the term under Now, in its colors and with its
   for choice in [no_choice] + choices.first_items(5) {
     _ = screen.press(choice.typed)
     if not screen.has_small_step() { return }
-    screen.check_step()
+    check_step(edit screen)
   }
 }
 
@@ -509,7 +365,7 @@ test "it does on the way through the standard terms, nested clashes and a late l
     var screen = Screen.new(text, large)
     _ = screen.press(keys)
     for _ in 0..8 {
-      if screen.has_small_step() { screen.check_step() }
+      if screen.has_small_step() { check_step(edit screen) }
     }
   }
 }
@@ -878,14 +734,14 @@ const asking = "Choose a new name for λ"
 
 test "a name that I choose is shown under Next, and taken like any other renaming" {
   var screen = Screen.new("(λx y. x y x) (y z)")
-  old_color = screen.read("Now").glyphs[4].color
+  old_color = read_term(edit screen, "Now").glyphs[4].color
   expect screen.choose("y'").contains("""
      Next · renaming, c chooses the name
      λy (!) would capture the argument's free y, so it's renamed y' first.
      (λx.λy'.x y' x) (y z)
      ─▲▲▲++++▲─++─▲─ ═════
     """)
-  marked = screen.read("Next").glyphs.filter(glyph => glyph.sign == '+')
+  marked = read_term(edit screen, "Next").glyphs.filter(glyph => glyph.sign == '+')
   expect marked.size == 6 and marked.all(glyph => glyph.color == old_color)
   expect screen.counts("your steps") == "0 substitutions 0 renamings so far"
 
@@ -1066,7 +922,7 @@ test "whatever names I try, the step that I take is the one that Next showed" (
     }
 
     (before, offered) = (screen.terms(), screen.offered_name())
-    screen.check_step()
+    check_step(edit screen)
     if offered is some(name) {
       expect screen.app.trail.now.move is :renaming(_, to) and to == name
     }

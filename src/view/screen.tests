@@ -3,7 +3,9 @@ import extra/term_ui as ui
 import extra/tui
 import /src/app { App }
 import /src/library { Library }
+import /src/samples { read_with }
 import /src/strategy { Strategy }
+import /src/term { Term, part_count }
 import /src/view { show }
 
 pub const left = "\x1b[D"
@@ -17,6 +19,25 @@ pub const escape = "\x1b"
 pub fn pasted(text: Str) -> Text { "\x1b[200~{text}\x1b[201~" }
 
 pub const large = (140, 70)
+
+// The sizes of screen on which everything has to fit.
+
+pub type FullColumns = Int where 80 <= it <= 120
+pub type FullRows = Int where 24 <= it <= 40
+
+// Terms that leave the steps anything from one row to most of the screen.
+pub type Start = short | tall | tall_loop | long_explanation
+
+pub fn Start.text(self) -> Text {
+  filler = "filler ".repeat(150)
+  names = List.filled_by(40, i => "v{i}").join(" ")
+  match self {
+    :short => "minus 3 3"
+    :tall => "top (minus 3 3) {filler}"
+    :tall_loop => "omega {filler}"
+    :long_explanation => "(λx {names}. x) ({names})"
+  }
+}
 
 pub type Screen { pub app: App, pub session: ui.Session }
 
@@ -105,4 +126,12 @@ pub fn stopped(substitutions: Int) -> Text { "{substitutions} stopped, not finis
 
 pub fn numbers(first: Int, last: Int) -> List<Int> {
   List.filled_by(last - first + 1, i => first + i)
+}
+
+pub fn Screen.term_of(self, text: Str) -> Term { read_with(@app.library, text) }
+
+// Whether the terms under Now and Next are sure to fit on a large screen, with nothing to scroll.
+pub fn Screen.has_small_step(self) -> Bool {
+  next = @app.trail.now.next_step() else return false
+  [@app.trail.now.term, next.after].all(term => part_count(term) is some(count) and count <= 200)
 }

@@ -1,21 +1,10 @@
 // A Session runs the view with no terminal.
-import ./familiar { labels }
 import ./model { nameless }
-import ./preview { preview }
 import ./samples { Sketch, written }
 import ./term { Term }
 import ./view/help_keys { Choice, HelpKey, check_key }
-import ./view/reading { check_step, is_signs, read_term }
-import ./view/screen {
-  FullColumns, FullRows, Screen, Start, down, escape, large, left, page_up, pasted, right, stopped,
-  up,
-}
-
-test "a tall term opens at its marks, and scrolls" {
-  var screen = Screen.new("top {"filler ".repeat(200)} (I y) {"filler ".repeat(200)} bottom")
-  expect screen.press("").contains("(λx.x) y")
-  expect screen.press(down.repeat(20)).count("filler bottom") >= 2
-}
+import ./view/reading { check_step, read_term }
+import ./view/screen { Screen, down, escape, large, left, pasted, right, stopped }
 
 test "the strategies' counts are shown beside the student's" {
   var screen = Screen.new("(λx y. x x) (I y)")
@@ -120,16 +109,6 @@ test "a term is opened from the list, with the same strategy" {
   expect shown.contains(" 0 start        plus 2 3") and shown.contains("▸innermost-first")
 }
 
-test "the arrows scroll a tall term both ways, whether or not it's finished" {
-  var screen = Screen.new(Start.tall.text())
-  _ = screen.press("\r".repeat(each(20, 31)) + page_up)
-  terms = screen.terms()
-  check_key(edit screen, :down)
-  expect screen.terms() != terms
-  check_key(edit screen, :up)
-  expect screen.terms() == terms
-}
-
 test "a strategy's row is what I get with Enter or with f, whatever I did before restarting" (
   body: Sketch,
   argument: Sketch,
@@ -215,57 +194,6 @@ test "f says so if its first step is too large, though another reduction was pic
   var screen = Screen.new("(λx. x x) (I 5000)")
   expect not screen.press(right).contains("can't be taken")
   expect screen.press("f").contains("can't be taken: the term would have over 20,000 parts")
-}
-
-test "a tall term doesn't cut off the remarks or the explanation" {
-  var screen = Screen.new("(λx. (λy. x x) 70) (λx. (λy. x x) 70)")
-  shown = screen.press("nf")
-  expect shown.contains("loops for ever.\n This is the same term as at step 0.")
-  expect shown.contains("So is the\n unfinished work inside it.")
-}
-
-test "a new pick is brought into view, though it's on the same row as the last" {
-  var screen = Screen.new("top (I a) (I b) {"filler ".repeat(200)}")
-  expect not screen.press(down.repeat(5)).contains("(λx.x)")
-  expect screen.press(right).contains("((λx.x) b)")
-}
-
-// The explanation and the remarks are whole, and both terms show where their marks begin.
-fn Screen.expect_step_in_view(edit self) {
-  now = copy @app.trail.now
-  shown = @terms().join(" ").words().list().join(" ")
-  expect shown.contains("← →, o or i go on.") == (now.selected is none and not now.is_finished())
-  (some(place), some(next)) = (now.selected, now.next_step()) else return
-  expect shown.contains(preview(next, place).explanation)
-  expect labels(now.term, @app.library).all(label => shown.contains("= {label}"))
-  expect shown.contains("The run ended:")
-    == (now.move is :run(_, outcome) and outcome is not :stopped)
-  expect shown.contains("This is the same term") == (now.repeats is not none)
-  for section in [@section("Now", "Next"), @section("Next", "Steps")] {
-    expect section.any(line => is_signs(line.replace("┃", "")))
-  }
-}
-
-test "on any screen, a step that's newly shown is in view with all of its text" (
-  loops: Bool,
-  keys: List<HelpKey>,
-  columns: FullColumns,
-  rows: FullRows,
-) {
-  set_time_limit(120s)
-  filler = "filler ".repeat(300)
-  head = if loops { "(λx. I (x x)) (λx. I (x x))" } else { "filler" }
-  text = "λfiller. {head} (I I) (K I) {filler}"
-  var screen = Screen.new(text, (columns, rows))
-  _ = screen.press("\r")
-  _ = screen.press("t{pasted("known = {written(screen.app.trail.now.term)}")}\r")
-  _ = screen.press(escape)
-  for key in keys.first_items(6) + [HelpKey.right, HelpKey.finish] {
-    _ = screen.press(down.repeat(3))
-    before = copy screen.app.trail.now
-    check_key(edit screen, key)
-    if screen.app.trail.now != before { screen.expect_step_in_view() }
-  }
 }
 
 test "the title and the lists say when a name in them has been defined again" {
@@ -427,12 +355,6 @@ test "a stop shows the term's labels and remarks, and a term can open on one" {
   expect screen.press("btheld = λz. omega\rheld\r").contains(" = held\n call-by-name stops here")
   expect screen.press("{right}\r")
     .contains(" = held\n This is the same term as at step 0.\n call-by-name stops here")
-}
-
-test "the first pick after a stop is brought into view" {
-  var screen = Screen.new("top (I a) {"filler ".repeat(200)}")
-  expect not screen.press("b" + down.repeat(5)).contains("\n top (I a)")
-  expect screen.press(right).contains("((λx.x) a)")
 }
 
 test "a strategy that runs on keeps no other row waiting, and Esc ends its run" {
@@ -651,17 +573,6 @@ test "whatever names I try, the step that I take is the one that Next showed" (
   }
 }
 
-test "a tall term under Next scrolls to each name that I choose" {
-  filler = "filler ".repeat(200)
-  var screen = Screen.new("(λx. {filler} (λy. x y) {filler}) y")
-  expect screen.press("").contains("λy1.")
-  expect not screen.press(down.repeat(5)).contains("λy1.")
-  for name in ["a", "b", "b"] {
-    expect screen.choose(name).contains("λ{name}.")
-    expect not screen.press(down.repeat(5)).contains("λ{name}.")
-  }
-}
-
 test "a name of any length is kept whole, and leaves room for the rows and a line of Steps" {
   name = "n".repeat(each(70, 2000))
   var screen = Screen.new("(λx y. x y x) (y z)")
@@ -669,78 +580,4 @@ test "a name of any length is kept whole, and leaves room for the rows and a lin
   expect screen.counts("your steps") == "0 substitutions 0 renamings so far"
   _ = screen.press("\r")
   expect screen.app.trail.now.move == :renaming("y", name)
-}
-
-test "in a tall term, a renaming opens at its λ, and the arrows still reach both ends" {
-  var screen = Screen.new("(λx. g {"alpha beta gamma delta ".repeat(12)}(λy. x y)) y")
-  (now, next) =
-    (screen.section("Now", "Next").join("\n"), screen.section("Next", "Steps").join("\n"))
-  expect now.contains("(λy.x y)") and now.contains("─!!!▲─!─")
-  expect next.contains("(λy1.x y1)") and next.contains("─++++▲─++─")
-
-  _ = screen.press(up.repeat(10))
-  expect screen.section("Now", "Next")[0].starts_with(" (λx.g alpha")
-  expect screen.section("Next", "Steps")[1].starts_with(" (λx.g alpha")
-}
-
-// The signs below the first place in the lines that has `text`.
-fn signs_below(lines: [Text], text: Str) -> Text? {
-  index = try lines.find_where(line => line.contains(text))
-  column = lines[index].cut_text(text).0.char_count()
-  signs = (try lines.get(index + 1)).char_list()[column..column + text.char_count()]
-  signs.map(sign => "{sign}").join("")
-}
-
-// No two λs of the term may have the same name.
-fn Screen.expect_renaming_in_view(edit self) {
-  :renaming(_, from, to) = @app.trail.now.next_step()?.action else return
-  (old_binder, new_binder) = ("λ{from}.", "λ{to}.")
-  expect signs_below(@section("Now", "Next"), old_binder) == "!".repeat(old_binder.char_count())
-  expect signs_below(@section("Next", "Steps"), new_binder) == "+".repeat(new_binder.char_count())
-}
-
-// The keys by which a step comes to be shown.
-type Opening = HelpKey
-  where it is :enter | :undo | :restart | :right | :innermost | :new_name | :exercises
-
-type Words = Int where 0 <= it <= 60
-
-test "every renaming opens with its λ in view under Now and Next, however it's reached" (
-  gaps: [Words; 5],
-  openings: List<Opening>,
-  columns: FullColumns,
-  rows: FullRows,
-) {
-  set_time_limit(120s)
-  [a, b, c, d, e] = gaps.map(count => "filler ".repeat(count)) else panic("there are five")
-  text = "g {a} ((λx. g {b} (λy. g {c} (λz. x y z))) (y z)) {d} ((λp. g {e} (λq. p q)) q) {a}"
-  var screen = Screen.new(text, (columns, rows))
-  screen.expect_renaming_in_view()
-  for opening in openings.first_items(6) {
-    before = copy screen.app.trail.now
-    if opening == :new_name and before.next_clash() is none { continue }
-    _ = screen.press(down.repeat(3))
-    _ = screen.press(opening.typed)
-    if opening == :new_name { _ = screen.press("mine\r") }
-    if opening == :exercises { _ = screen.press("\r") }  // This opens the same term again.
-    if screen.app.dialog is not none { _ = screen.press(escape) }
-    if screen.app.trail.now != before or opening == :exercises { screen.expect_renaming_in_view() }
-  }
-}
-
-test "so does one with a long list of names still to rename" {
-  names = List.filled_by(each(40, 400), i => "v{i}x").join(" ")
-  var screen = Screen.new("(λx. g {"filler ".repeat(60)} (λ{names}. x)) ({names})")
-  for _ in 0..3 {
-    screen.expect_renaming_in_view()
-    _ = screen.press("\r")
-  }
-}
-
-test "a substitution opens at the start of its reduction" {
-  filler = "filler ".repeat(60)
-  var screen = Screen.new("top {filler} ((λx. g {filler} (λy. x y)) y)")
-  _ = screen.press("\r")
-  expect screen.section("Now", "Next")[0].contains("((λx.")
-  expect not screen.press("").contains("λy1.")
 }

@@ -1,10 +1,31 @@
-// A Session runs the view with no terminal.
-import ./samples { Sketch, written }
-import ./view/help_keys { HelpKey, check_key }
-import ./view/reading { check_step, read_term }
-import ./view/screen { Screen, escape, large, pasted }
+// Choosing the new name for a renaming, with c.
+import /src/samples { Sketch, written }
+import ./help_keys { HelpKey, check_key }
+import ./reading { check_step, read_term }
+import ./screen { Screen, escape, large, pasted }
 
 const asking = "Choose a new name for λ"
+
+// The name that Next's text gives to the λ, if it shows a renaming.
+fn Screen.offered_name(edit self) -> Text? {
+  shown = @press("")
+  try (try shown.cut_text("so it's renamed ").1).words().first()
+}
+
+// Answers the prompt, and checks that this changed the name under Next or else nothing.
+fn Screen.check_answer(edit self, name: Str) {
+  (before, steps, rows) = (@press(""), @section("Steps", "Strategies"), @rows())
+  if @choose(name).contains(asking) {
+    expect @press(escape) == before
+  } else {
+    expect @offered_name() == name
+  }
+
+  expect @section("Steps", "Strategies") == steps and @rows() == rows
+}
+
+// The names that a Sketch has, the parameter's, and one that's nowhere in the term.
+type Answer = x | y | y1 | v | a
 
 test "a name that I choose is shown under Next, and taken like any other renaming" {
   var screen = Screen.new("(λx y. x y x) (y z)")
@@ -76,10 +97,34 @@ test "the prompt for a name leaves alone what I'd typed at t's" {
   expect screen.press("a\rt").contains("│ (half ")
 }
 
-// The name that Next's text gives to the λ, if it shows a renaming.
-fn Screen.offered_name(edit self) -> Text? {
-  shown = @press("")
-  try (try shown.cut_text("so it's renamed ").1).words().first()
+test "I can choose a name that's used elsewhere in the term" {
+  var screen = Screen.new("(λx y. x y) y (λw. w)")
+  _ = screen.choose("w")
+  for expected in ["(λx.λw.x w) y (λw.w)", "(λw.y w) (λw.w)", "y (λw.w)"] {
+    _ = screen.press("\r")
+    expect screen.section("Now", "Steps")[0].trim() == expected
+  }
+}
+
+test "a name that will clash at a later substitution is accepted, and renamed again then" {
+  var screen = Screen.new("(λx z y. x z y) y w")
+  _ = screen.choose("w")
+  expect screen.press("\r\r\r\r").contains(" Now · finished\n λw1.y w w1\n")
+  expect screen.counts("your steps") == "2 substitutions 2 renamings finished"
+}
+
+test "a definition is spelled out inside a λ that I give its name" {
+  var screen = Screen.new("(λx y. x y I) y I")
+  expect screen.choose("I").contains("\n (λx.λI.x I (λx.x)) y I\n")
+}
+
+test "a name of any length is kept whole, and leaves room for the rows and a line of Steps" {
+  name = "n".repeat(each(70, 2000))
+  var screen = Screen.new("(λx y. x y x) (y z)")
+  expect screen.choose(pasted(name)).contains("\n 0 start ")
+  expect screen.counts("your steps") == "0 substitutions 0 renamings so far"
+  _ = screen.press("\r")
+  expect screen.app.trail.now.move == :renaming("y", name)
 }
 
 test "an undo brings my name back, and a strategy's key or a run drops it" {
@@ -127,27 +172,6 @@ test "my name is for one step, and the next renaming offers the program's own" {
   expect screen.counts("your steps") == "1 substitution 2 renamings finished"
 }
 
-test "I can choose a name that's used elsewhere in the term" {
-  var screen = Screen.new("(λx y. x y) y (λw. w)")
-  _ = screen.choose("w")
-  for expected in ["(λx.λw.x w) y (λw.w)", "(λw.y w) (λw.w)", "y (λw.w)"] {
-    _ = screen.press("\r")
-    expect screen.section("Now", "Steps")[0].trim() == expected
-  }
-}
-
-test "a name that will clash at a later substitution is accepted, and renamed again then" {
-  var screen = Screen.new("(λx z y. x z y) y w")
-  _ = screen.choose("w")
-  expect screen.press("\r\r\r\r").contains(" Now · finished\n λw1.y w w1\n")
-  expect screen.counts("your steps") == "2 substitutions 2 renamings finished"
-}
-
-test "a definition is spelled out inside a λ that I give its name" {
-  var screen = Screen.new("(λx y. x y I) y I")
-  expect screen.choose("I").contains("\n (λx.λI.x I (λx.x)) y I\n")
-}
-
 test "a run goes on from my name, and the strategies' rows don't change" {
   var screen = Screen.new("2 2")
   _ = screen.settle()
@@ -159,21 +183,6 @@ test "a run goes on from my name, and the strategies' rows don't change" {
   _ = screen.settle()
   expect screen.rows() == rows
 }
-
-// Answers the prompt, and checks that this changed the name under Next or else nothing.
-fn Screen.check_answer(edit self, name: Str) {
-  (before, steps, rows) = (@press(""), @section("Steps", "Strategies"), @rows())
-  if @choose(name).contains(asking) {
-    expect @press(escape) == before
-  } else {
-    expect @offered_name() == name
-  }
-
-  expect @section("Steps", "Strategies") == steps and @rows() == rows
-}
-
-// The names that a Sketch has, the parameter's, and one that's nowhere in the term.
-type Answer = x | y | y1 | v | a
 
 test "whatever names I try, the step that I take is the one that Next showed" (
   body: Sketch,
@@ -200,13 +209,4 @@ test "whatever names I try, the step that I take is the one that Next showed" (
     expect screen.terms() == before
     _ = screen.press("\r")
   }
-}
-
-test "a name of any length is kept whole, and leaves room for the rows and a line of Steps" {
-  name = "n".repeat(each(70, 2000))
-  var screen = Screen.new("(λx y. x y x) (y z)")
-  expect screen.choose(pasted(name)).contains("\n 0 start ")
-  expect screen.counts("your steps") == "0 substitutions 0 renamings so far"
-  _ = screen.press("\r")
-  expect screen.app.trail.now.move == :renaming("y", name)
 }

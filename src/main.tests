@@ -2,6 +2,7 @@
 import sockets { FakeSignals }
 import system { FakeDisk, FakeEnv, FakeLog, FakeStdin, FakeStdout }
 import unix { FakeTerminal }
+import ./view/screen { Screen, stopped }
 
 with Env = FakeEnv.new(),
   Fs, Disk, FileInfo, FileControl = FakeDisk.new(),
@@ -54,6 +55,45 @@ test "--term can use the file's definitions" {
   Fs.files["own.lam"] = copy "self = λmine. mine mine\nself apple".bytes
   expect run_with(["own.lam", "--term", "self"]) == 0
   expect Stdout.out.contains("λmine.") and not Stdout.out.contains("apple")
+}
+
+// The first screen that the program would draw.
+fn screen_with(arguments: List<Text>) -> Screen {
+  Env.arguments = arguments
+  Screen.of(load(cli.read<Options>("lambda")))
+}
+
+test "-t starts on its term, as --term does" {
+  var screen = screen_with([each("-t", "--term"), "K a b"])
+  expect screen.press("").contains("\n 0 start        K a b\n")
+}
+
+test "a file with no term starts on a standard one, and its definitions can be used" {
+  Fs.files["own.lam"] = copy `twice = \f x. f (f x)`.bytes
+  var screen = screen_with(["own.lam"])
+  expect screen.press("").starts_with(" (λx y. x y x) (y z) ")
+  expect screen.press("ttwice succ 0\rf").contains("\n λf.λx.f (f x)\n = 2 = twice\n")
+  expect screen.counts("your steps").starts_with("8 substitutions")
+}
+
+const mine = """
+  twice = \\f x. f (f x)
+  square = λn.
+    times n n        # An indented line continues the one above.
+
+  twice square 2     # A line with no = is a term to reduce.
+  twice (\\y. x) z
+  """
+
+test "a file's first term has its comment in the title, and is finished and compared" {
+  Fs.files["mine.lam"] = copy mine.bytes
+  var screen = screen_with(["mine.lam"])
+  expect screen.press("").starts_with(" twice square 2  A line with no = is a term to reduce.\n")
+  _ = screen.press("f")
+  shown = screen.settle()
+  expect shown.contains("\n = 16\n") and shown.contains("· quickest: innermost-first\n")
+  expect screen.outcomes() == ["54 finished", "18 finished", stopped(5), stopped(8)]
+  expect screen.counts("innermost-first") == "18 substitutions 1 renaming finished"
 }
 
 test "what can't be loaded is reported, and the screen isn't opened" {

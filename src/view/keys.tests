@@ -47,6 +47,12 @@ test "Backspace undoes, as u does" {
   expect screen.press("\r\x7f") == shown
 }
 
+test "an undo doesn't take back a restart" {
+  var screen = Screen.new("plus 2 3")
+  expect screen.steps_after("\r\rru") == [0]
+  expect screen.counts("your steps") == "0 substitutions 0 renamings so far"
+}
+
 test "any keys on any screen leave it truthful about finishing" (
   choices: List<u8>,
   columns: Columns,

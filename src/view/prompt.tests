@@ -44,6 +44,22 @@ test "a mistake is explained, and stays there to be corrected" {
   expect screen.press(") c\r").contains(" Now · finished\n a b c")
 }
 
+test "a prompt with no entry in it stays open, and says what it expected" {
+  var screen = Screen.new("x")
+  shown = screen.press("t{each("", "# hi")}\r")
+  expect shown.contains("Column 1: expected a term or a definition")
+    and screen.app.dialog == :prompt
+}
+
+test "what I've typed lasts through Esc, but not through opening a term" {
+  var screen = Screen.new("x")
+  _ = screen.press("t(half")
+  _ = screen.press(escape)
+  expect screen.press("t").contains("│ (half ")
+  _ = screen.press(escape)
+  expect not screen.press("l\rt").contains("half") and screen.app.dialog == :prompt
+}
+
 test "lines that are pasted together aren't run into one entry" {
   var screen = Screen.new("x")
   first = each("twice = λf x. f (f x)", "times 1 2")
@@ -77,6 +93,15 @@ test "a term is opened from the list, with the same strategy" {
   expect screen.press("il").contains("Adding numbers")
   shown = screen.press("\x1b[H{down}{down}\r")
   expect shown.contains(" 0 start        plus 2 3") and shown.contains("▸innermost-first")
+}
+
+test "names stay spelled out in a term that's typed, or opened from the list" {
+  var screen = Screen.new("plus 1 1")
+  _ = screen.press("ntsucc 0\r")
+  expect screen.section("Now", "Next")[0].trim() == "(λn.λf.λx.f (n f x)) (λf.λx.x)"
+  expect screen.press("l\x1b[H{down}{down}\r").starts_with(" plus 2 3 ")
+  expect screen.section("Now", "Next")[0]
+    .starts_with(" (λm.λn.λf.λx.m f (n f x)) (λf.λx.f (f x)) (λf.")
 }
 
 test "a name that's defined again no longer stands for its old term" {

@@ -21,7 +21,6 @@ pub fn pasted(text: Str) -> Text { "\x1b[200~{text}\x1b[201~" }
 pub const large = (140, 70)
 
 // The sizes of screen on which everything has to fit.
-
 pub type FullColumns = Int where 80 <= it <= 120
 pub type FullRows = Int where 24 <= it <= 40
 
@@ -45,7 +44,11 @@ pub fn Screen.new(text: Str, size: (Int, Int) = (80, 24)) -> Screen {
   var library = Library.standard()
   _ = library.add(text)
   start = library.exercises.size - 1
-  var screen = Screen { app: App.new(Frozen.of(library), start), session: ui.Session.new(size) }
+  Screen.of(App.new(Frozen.of(library), start), size)
+}
+
+pub fn Screen.of(take app: App, size: (Int, Int) = (80, 24)) -> Screen {
+  var screen = Screen { app, session: ui.Session.new(size) }
   _ = screen.press("")
   screen
 }

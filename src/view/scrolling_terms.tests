@@ -10,6 +10,8 @@ import ./screen { FullColumns, FullRows, Screen, Start, down, escape, page_up, p
 type Opening = HelpKey
   where it is :enter | :undo | :restart | :right | :innermost | :new_name | :exercises
 
+const words: Text = "alpha beta gamma delta ".repeat(12)
+
 type Words = Int where 0 <= it <= 60
 
 // The explanation and the remarks are whole, and both terms show where their marks begin.
@@ -110,7 +112,7 @@ test "on any screen, a step that's newly shown is in view with all of its text" 
 }
 
 test "in a tall term, a renaming opens at its λ, and the arrows still reach both ends" {
-  var screen = Screen.new("(λx. g {"alpha beta gamma delta ".repeat(12)}(λy. x y)) y")
+  var screen = Screen.new("(λx. g {words}(λy. x y)) y")
   (now, next) =
     (screen.section("Now", "Next").join("\n"), screen.section("Next", "Steps").join("\n"))
   expect now.contains("(λy.x y)") and now.contains("─!!!▲─!─")
@@ -129,6 +131,36 @@ test "a tall term under Next scrolls to each name that I choose" {
   for name in ["a", "b", "b"] {
     expect screen.choose(name).contains("λ{name}.")
     expect not screen.press(down.repeat(5)).contains("λ{name}.")
+  }
+}
+
+test "a renaming stays where I scrolled it until a name is accepted or forgotten" {
+  var screen = Screen.new("(λx. g {words}(λy. x y)) y")
+  _ = screen.press(up.repeat(10))
+  at_top = screen.terms()
+  expect at_top.count(line => line.starts_with(" (λx.g alpha")) == 2
+  for keys in ["c", "cy\r", "tid = I\r", "o"] {
+    _ = screen.press(keys)
+    _ = screen.press(escape)
+    expect screen.terms() == at_top
+  }
+
+  chosen = screen.choose("w")
+  expect chosen.contains("(λy.x y)") and chosen.contains("(λw.x w)")
+  expect not screen.press(up.repeat(10)).contains("(λy.x y)")
+  forgotten = screen.press("o")
+  expect forgotten.contains("(λy.x y)") and forgotten.contains("(λy1.x y1)")
+}
+
+test "a substitution stays where I scrolled it when I open it again, restart or spell it out" {
+  var screen = Screen.new("(λx. g {words}x) y")
+  opened = screen.terms()
+  _ = screen.press(down.repeat(10))
+  at_end = screen.terms()
+  expect at_end != opened and at_end.any(line => line.contains("delta x) y"))
+  for keys in ["l\r", "r", "n"] {
+    _ = screen.press(keys)
+    expect screen.terms() == at_end
   }
 }
 

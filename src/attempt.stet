@@ -1,9 +1,9 @@
 // A strategy's attempt to finish a term. It works a little at a time, since it may never get there.
-import ./course { agrees_with_course, coming_back_never_ends, never_finishes, shape_after }
+import ./course { coming_back_never_ends, is_on_course, never_finishes, shape_after }
 import ./cursor { Cursor }
 import ./same { is_same }
 import ./shape { same_shape_same_size, shape }
-import ./step { Tally, step }
+import ./step { Tally }
 import ./strategy { Strategy, has_no_redex, is_finished, no_pick_means_no_redex }
 import ./term { Term, max_parts, size_of }
 
@@ -36,14 +36,13 @@ pub type Attempt {
   claim if @outcome is :stopped { @strategy.reaches_no_redex(@reached()) }
   claim if @strategy.reaches_no_redex(@start) { @tally == Tally {} and @reached() == @start }
   // The term and the counts are what a student would get by hand, and what the textbook would.
-  claim agrees_with_course(@strategy, @start, @reached(), @tally)
+  claim is_on_course(@strategy, @start, @reached(), @tally)
   claim shape_after(@strategy, shape(@start), @tally.substitutions) == shape(@reached())
   // A loop is reported only if no number of substitutions would finish the term.
   claim if @outcome is :loops { never_finishes(@strategy, shape(@start)) }
   // It's cut short only at one of its limits, and never goes past its limit of substitutions.
   claim if @outcome is :too_large {
-    @strategy.pick(shape(@reached())) is some(place)
-      and if step(@reached(), place) returns next { size_of(next.after) > max_parts }
+    @strategy.next_step(@reached()) is some(next) and size_of(next.after) > max_parts
   }
   claim if @outcome is :gave_up { @tally.substitutions >= @limit }
   claim @tally.substitutions <= max(@limit, 0)

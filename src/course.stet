@@ -1,42 +1,26 @@
 // Where a strategy leads from a term, if it's followed for many steps. Only claims use this module.
 import ./reduction { reduced_at }
-import ./shape { Shape, shape }
+import ./shape { Shape }
 import ./step { Tally }
 import ./strategy { Strategy }
 import ./term { Term }
 
 // Whether taking the strategy's steps one at a time from `start` gives this very term and tally.
 pub spec fn is_on_course(strategy: Strategy, start: Term, term: Term, tally: Tally) -> Bool {
-  agrees_with_course(strategy, start, term, tally)
-    and progress_after(strategy, start, tally.substitutions + tally.renamings) is not none
+  tally.substitutions >= 0
+    and tally.renamings >= 0
+    and progress_after(strategy, start, tally.substitutions + tally.renamings)
+      == Progress { term, substitutions: tally.substitutions }
 }
 
-// The same, for code that gets there another way, and so can't know that those steps don't panic.
-pub spec fn agrees_with_course(strategy: Strategy, start: Term, term: Term, tally: Tally) -> Bool {
-  Tally { substitutions, renamings } = tally
-  substitutions >= 0
-    and renamings >= 0
-    and if progress_after(strategy, start, substitutions + renamings) is some(progress) {
-      progress == Progress { term, substitutions, renamings }
-    }
-}
+spec data Progress { term: Term, substitutions: Int }
 
-spec data Progress { term: Term, substitutions: Int, renamings: Int }
-
-// It stays where it is once the strategy has no pick, and is none only if a step doesn't return.
 spec fn progress_after(strategy: Strategy, start: Term, steps: Int) -> Progress? {
-  if steps <= 0 {
-    return Progress { term: start, substitutions: 0, renamings: 0 }
-  }
-
+  if steps <= 0 { return Progress { term: start, substitutions: 0 } }
   before = try progress_after(strategy, start, steps - 1)
-  if strategy.pick(shape(before.term)) is none { return before }
   next = try strategy.next_step(before.term)
-  if next.action is :substitution {
-    Progress { ..before, term: next.after, substitutions: before.substitutions + 1 }
-  } else {
-    Progress { ..before, term: next.after, renamings: before.renamings + 1 }
-  }
+  added = if next.action is :substitution { 1 } else { 0 }
+  Progress { term: next.after, substitutions: before.substitutions + added }
 }
 
 // The shape after that many substitutions, or none if the strategy finishes or stops in fewer.

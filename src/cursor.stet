@@ -128,6 +128,9 @@ pub fn Cursor.take_step(edit self) -> Taken? {
   spec place = (old self).place()
   claim @strategy == old @strategy
   claim if result is none { self == old self }
+
+  // The plain step returns too, so this stands in for it with no condition.
+  claim step(whole, place) returns _
   claim if step(whole, place) returns next {
     match result {
       some(taken) => taken.action == next.action and @whole() == next.after

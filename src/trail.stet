@@ -226,8 +226,7 @@ pub fn Trail.take_run(edit self, attempt: Attempt) {
 
   // A run that stops at the size limit leaves the student looking at the step that was refused.
   claim if attempt.outcome is :too_large {
-    @now.selected is not none
-      and if @now.next_step() is some(next) { size_of(next.after) > max_parts }
+    @now.next_step() is some(next) and size_of(next.after) > max_parts
   }
 
   if attempt.tally.steps() == 0 { return @follow(@strategy) }

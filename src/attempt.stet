@@ -31,18 +31,18 @@ pub type Attempt {
   landmark_substitutions: ProofOnly<Int> = proof_only(0),
 }
   claim @cursor.strategy == @strategy and @landmark_parts == size_of(@landmark)
-  claim if @outcome is :finished { is_finished(@reached()) }
-  claim if @outcome is :stopped | :too_large | :gave_up { not is_finished(@reached()) }
-  claim if @outcome is :stopped { @strategy.reaches_no_redex(@reached()) }
-  claim if @strategy.reaches_no_redex(@start) { @tally == Tally {} and @reached() == @start }
+  claim if @outcome is :finished { is_finished(@term()) }
+  claim if @outcome is :stopped | :too_large | :gave_up { not is_finished(@term()) }
+  claim if @outcome is :stopped { @strategy.reaches_no_redex(@term()) }
+  claim if @strategy.reaches_no_redex(@start) { @tally == Tally {} and @term() == @start }
   // The term and the counts are what a student would get by hand, and what the textbook would.
-  claim is_on_course(@strategy, @start, @reached(), @tally)
-  claim shape_after(@strategy, shape(@start), @tally.substitutions) == shape(@reached())
+  claim is_on_course(@strategy, @start, @term(), @tally)
+  claim shape_after(@strategy, shape(@start), @tally.substitutions) == shape(@term())
   // A loop is reported only if no number of substitutions would finish the term.
   claim if @outcome is :loops { never_finishes(@strategy, shape(@start)) }
   // It's cut short only at one of its limits, and never goes past its limit of substitutions.
   claim if @outcome is :too_large {
-    @strategy.next_step(@reached()) is some(next) and size_of(next.after) > max_parts
+    @strategy.next_step(@term()) is some(next) and size_of(next.after) > max_parts
   }
   claim if @outcome is :gave_up { @tally.substitutions >= @limit }
   claim @tally.substitutions <= max(@limit, 0)
@@ -60,13 +60,7 @@ pub fn Attempt.new(strategy: Strategy, start: Term, limit: Int = max_substitutio
   Attempt { strategy, start, cursor, limit, landmark: start, landmark_parts: cursor.parts }
 }
 
-pub spec fn Attempt.reached(self) -> Term { @cursor.whole() }
-
-pub fn Attempt.term(self) -> Term {
-  claim result == @reached()
-
-  @cursor.term()
-}
+pub fn Attempt.term(self) -> Term { @cursor.term() }
 
 // Whether it's still going, and hasn't ruled out finishing in that many substitutions in all.
 pub fn Attempt.may_yet_finish_within(self, substitutions: Int) -> Bool {
@@ -100,10 +94,10 @@ fn Attempt.take_step(edit self) -> Int {
 
   // A return to the landmark is noticed at once.
   claim if @tally.substitutions > old @tally.substitutions {
-    (@outcome is :loops) == (shape(@reached()) == shape(old @landmark))
+    (@outcome is :loops) == (shape(@term()) == shape(old @landmark))
   }
 
-  proof no_pick_means_no_redex(@strategy, @reached())
+  proof no_pick_means_no_redex(@strategy, @term())
   if not @cursor.find_pick() {
     @outcome = if has_no_redex(@term()) { :finished } else { :stopped }
     return 0
@@ -123,7 +117,7 @@ fn Attempt.take_step(edit self) -> Int {
   if taken.action is not :substitution { return taken.work }
 
   count = @tally.substitutions
-  proof same_shape_same_size(@reached(), @landmark)
+  proof same_shape_same_size(@cursor.term(), @landmark)
   could_be_same = @cursor.parts == @landmark_parts
   if could_be_same and is_same(@term(), @landmark) {
     proof coming_back_never_ends(@strategy, shape(@start), @landmark_substitutions, count)

@@ -31,7 +31,7 @@ fn Comparison.quickest(self) -> List<Strategy>? {
   claim if result is some(named) {
     every strategy in named {
       any attempt in @attempts {
-        attempt.strategy == strategy and is_finished(attempt.reached()) and @is_best(attempt)
+        attempt.strategy == strategy and is_finished(attempt.term()) and @is_best(attempt)
       }
     }
   }

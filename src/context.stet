@@ -30,8 +30,21 @@ pub spec fn Context.place_of(self, inner: Place) -> Place {
   }
 }
 
+spec fn Context.depth(self) -> Int {
+  claim result >= 0
+
+  match self {
+    :top => 0
+    :body(_, outer) | :left(_, outer) | :right(_, outer) => outer.depth() + 1
+  }
+}
+
+// Claims name a cursor's term by calling this, so it has to be known to return.
 pub fn Context.fill(self, take part: Term) -> Term {
   claim result == @around(old part)
+  claim never panics except ["deep recursion"]
+  claim terminates
+  decreases @depth()
 
   if self is :top { return part }
   (outer, larger) = @go_out(part)

@@ -40,31 +40,29 @@ spec fn looks_into(strategy: Strategy, context: Context, is_function: Bool) -> B
   }
 }
 
-pub spec fn Cursor.whole(self) -> Term { @context.around(@focus) }
-
 pub spec fn Cursor.place(self) -> Place { @context.place_of(:here) }
 
 pub spec fn Cursor.is_at_pick(self) -> Bool {
-  @focus is :call(:function(_, _), _) and @strategy.pick(shape(@whole())) == @place()
+  @focus is :call(:function(_, _), _) and @strategy.pick(shape(@term())) == @place()
 }
 
 pub fn Cursor.new(strategy: Strategy, term: Term) -> Cursor {
-  claim result.strategy == strategy and result.whole() == term
+  claim result.strategy == strategy and result.term() == term
 
   Cursor { strategy, context: :top, focus: term, parts: parts_of(term) }
 }
 
 // Puts the term together, which takes as long as the focus is deep.
 pub fn Cursor.term(self) -> Term {
-  claim result == @whole()
+  claim result == @context.around(@focus)
 
   @context.fill(@focus)
 }
 
 // Moves to the strategy's pick, or returns false if it has none.
 pub fn Cursor.find_pick(edit self) -> Bool {
-  claim @strategy == old @strategy and @whole() == (old self).whole()
-  claim if result { @is_at_pick() } else { @strategy.pick(shape(@whole())) is none }
+  claim @strategy == old @strategy and @term() == (old self).term()
+  claim if result { @is_at_pick() } else { @strategy.pick(shape(@term())) is none }
 
   // The last substitution may have left a λ just where it's applied.
   if @strategy is :outermost | :by_name and @focus is :function(_, _) and @context is :left(_, _) {
@@ -75,7 +73,7 @@ pub fn Cursor.find_pick(edit self) -> Bool {
   while found is none and @context is not :top {
     invariant found == @strategy.pick(shape(@focus))
     invariant looks_into(@strategy, @context, @focus is :function(_, _))
-    invariant @context.around(@focus) == (old self).whole()
+    invariant @context.around(@focus) == (old self).term()
 
     // Nothing is left to do in the focus, so that isn't searched again.
     if @context is :left(right, _)
@@ -124,43 +122,43 @@ pub data Taken { action: Action, work: Int }
 // Takes the very step that the strategy would in the whole term, unless that makes it too large.
 pub fn Cursor.take_step(edit self) -> Taken? {
   proved require @is_at_pick()
-  spec whole = (old self).whole()
+  spec before = (old self).term()
   spec place = (old self).place()
   claim @strategy == old @strategy
   claim if result is none { self == old self }
 
   // The plain step returns too, so this stands in for it with no condition.
-  claim step(whole, place) returns _
-  claim if step(whole, place) returns next {
+  claim step(before, place) returns _
+  claim if step(before, place) returns next {
     match result {
-      some(taken) => taken.action == next.action and @whole() == next.after
+      some(taken) => taken.action == next.action and @term() == next.after
       none => size_of(next.after) > max_parts
     }
   }
 
   claim if result is some(taken) {
     taken.work > 0
-      and shape(@whole())
+      and shape(@term())
         == if taken.action is :substitution {
-          reduced_at(shape(whole), place)
+          reduced_at(shape(before), place)
         } else {
-          shape(whole)
+          shape(before)
         }
   }
 
   :call(:function(parameter, body), argument) = copy @focus else panic("there's no redex there")
-  spec before = @focus
-  proof parts_stay_in_place(@context, before, before, :here)
+  spec redex = @focus
+  proof parts_stay_in_place(@context, redex, redex, :here)
   if first_clash(body, parameter.name, argument) is some(clash) {
     some(:function(binder, scope)) = part_at(body, clash) else panic("a clash is always at a λ")
     new_name = fresh_name(@term(), binder.name)
-    proof parts_mention_no_more(whole, place, new_name)
+    proof parts_mention_no_more(before, place, new_name)
     proof parts_mention_no_more(body, clash, new_name)
     proof a_fresh_name_never_clashes(scope, binder.name, new_name)
     renamed = remove_clash(body, clash, parameter.name, argument, new_name)
     proof same_shape_same_size(body, renamed)
     @focus = call(function(parameter, renamed), argument)
-    proof one_way_to_replace(@context, before, @focus)
+    proof one_way_to_replace(@context, redex, @focus)
     return Taken { action: :renaming(clash, binder.name, new_name), work: @parts }
   }
 
@@ -169,8 +167,8 @@ pub fn Cursor.take_step(edit self) -> Taken? {
   parts = @parts + (copies - 1) * argument_parts - copies - 2
   reduced = substitute(body, parameter.name, argument)
   proof filling_in_adds_up(body, reduced, parameter.name, argument)
-  proof one_way_to_replace(@context, before, reduced)
-  proof plugging_reduces(whole, @context.around(reduced), place)
+  proof one_way_to_replace(@context, redex, reduced)
+  proof plugging_reduces(before, @context.around(reduced), place)
   if parts > max_parts { return none }
 
   (@focus, @parts) = (reduced, parts)

@@ -218,7 +218,7 @@ pub fn Trail.take_run(edit self, attempt: Attempt) {
   } else {
     @extends(old self)
       and @tells_of_repeats()
-      and @now.term == attempt.reached()
+      and @now.term == attempt.term()
       and @now.move == :run(attempt.strategy, attempt.outcome)
       and @now.tally.substitutions == old @now.tally.substitutions + attempt.tally.substitutions
       and @now.tally.renamings == old @now.tally.renamings + attempt.tally.renamings

@@ -69,17 +69,15 @@ pub fn Attempt.may_yet_finish_within(self, substitutions: Int) -> Bool {
     or (@tally.substitutions == substitutions and has_no_redex(@term()))
 }
 
-spec fn Attempt.step_count(self) -> Int { @tally.substitutions + @tally.renamings }
-
 // Takes steps until it has looked at about `budget` parts, or it has an outcome.
 pub fn Attempt.advance(edit self, budget: Int) {
   // It hands control back after a bounded number of steps, and it doesn't stall.
-  claim @step_count() - (old self).step_count() <= max(budget, 0)
-  claim if budget > 0 and @outcome is :running { @step_count() > (old self).step_count() }
+  claim @tally.steps() - (old @tally).steps() <= max(budget, 0)
+  claim if budget > 0 and @outcome is :running { @tally.steps() > (old @tally).steps() }
 
   var spent = 0
   while @outcome is :running and spent < budget {
-    invariant 0 <= @step_count() - (old self).step_count() <= min(spent, max(budget, 0))
+    invariant 0 <= @tally.steps() - (old @tally).steps() <= min(spent, max(budget, 0))
 
     spent += @take_step()
   }
@@ -90,7 +88,7 @@ fn Attempt.take_step(edit self) -> Int {
   require @outcome is :running
 
   claim result >= 0 and (result > 0 or @outcome is not :running)
-  claim @step_count() - (old self).step_count() == if result > 0 { 1 } else { 0 }
+  claim @tally.steps() - (old @tally).steps() == if result > 0 { 1 } else { 0 }
 
   // A return to the landmark is noticed at once.
   claim if @tally.substitutions > old @tally.substitutions {

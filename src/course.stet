@@ -7,14 +7,13 @@ import ./term { Term }
 
 // Whether taking the strategy's steps one at a time from `start` gives this very term and tally.
 pub spec fn is_on_course(strategy: Strategy, start: Term, term: Term, tally: Tally) -> Bool {
-  tally.substitutions >= 0
-    and tally.renamings >= 0
-    and progress_after(strategy, start, tally.substitutions + tally.renamings)
-      == Progress { term, substitutions: tally.substitutions }
+  progress_after(strategy, start, tally.steps())
+    == Progress { term, substitutions: tally.substitutions }
 }
 
 spec data Progress { term: Term, substitutions: Int }
 
+// This is none if the strategy finishes or stops in fewer steps.
 spec fn progress_after(strategy: Strategy, start: Term, steps: Int) -> Progress? {
   if steps <= 0 { return Progress { term: start, substitutions: 0 } }
   before = try progress_after(strategy, start, steps - 1)

@@ -103,7 +103,7 @@ pub fn step(term: Term, place: Place, chosen_name: Text? = none) -> Step {
 }
 
 // How many steps of each kind have been taken.
-pub data Tally { substitutions: Int = 0, renamings: Int = 0 }
+pub data Tally { substitutions: Size = 0, renamings: Size = 0 }
 
 pub fn Tally.of(action: Action) -> Tally {
   if action is :substitution { Tally { substitutions: 1 } } else { Tally { renamings: 1 } }

@@ -122,9 +122,7 @@ spec fn Trail.extends(self, before: Trail) -> Bool {
 // number.
 spec fn Trail.tells_of_repeats(self) -> Bool {
   if @now.repeats is some(number) {
-    any stage in @earlier {
-      @now.comes_back_to(stage) and stage.tally.substitutions + stage.tally.renamings == number
-    }
+    any stage in @earlier { @now.comes_back_to(stage) and stage.tally.steps() == number }
   } else {
     every stage in @earlier { not @now.comes_back_to(stage) }
   }

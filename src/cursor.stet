@@ -162,9 +162,12 @@ pub fn Cursor.take_step(edit self) -> Taken? {
     return Taken { action: :renaming(clash, binder.name, new_name), work: @parts }
   }
 
+  // The call, its λ and its argument go, and each use of the parameter gives way to a copy of the
+  // argument. So the new size is known without counting a term that may be huge.
   copies = use_count(body, parameter.name)
   argument_parts = parts_of(argument)
-  parts = @parts + (copies - 1) * argument_parts - copies - 2
+  (removed, added) = (2 + argument_parts + copies, copies * argument_parts)
+  parts = @parts - removed + added
   reduced = substitute(body, parameter.name, argument)
   proof filling_in_adds_up(body, reduced, parameter.name, argument)
   proof one_way_to_replace(@context, redex, reduced)

@@ -113,7 +113,6 @@ pub fn substitute(term: Term, name: Text, argument: Term) -> Term {
   proved require clash_count(term, name, shape(argument)) == 0
   claim shape(result) == plug(shape(term), name, shape(argument))
   claim is_filled_in(term, result, name, argument)
-  claim if argument is :variable(fresh) { is_respelled(term, result, name, fresh) }
 
   substitute_if_used(term, name, argument) else term
 }
@@ -124,7 +123,6 @@ fn substitute_if_used(term: Term, name: Text, argument: Term) -> Term? {
   spec after = result else term
   claim shape(after) == plug(shape(term), name, shape(argument))
   claim is_filled_in(term, after, name, argument)
-  claim if argument is :variable(fresh) { is_respelled(term, after, name, fresh) }
 
   match term {
     :variable(other) => if other == name { argument } else { none }

@@ -36,20 +36,6 @@ pub proof fn parts_mention_no_more(term: Term, place: Place, name: Text) {
   claim if part_of(term, place) is some(inner) and mentions(inner, name) { mentions(term, name) }
 }
 
-// Whether the terms are alike, except that some variables called `from` are now called `to`.
-pub spec fn is_respelled(a: Term, b: Term, from: Text, to: Text) -> Bool {
-  if a == b { return true }
-
-  match (a, b) {
-    (:variable(a_name), :variable(b_name)) => a_name == from and b_name == to
-    (:function(a_binder, a_body), :function(b_binder, b_body)) =>
-      a_binder == b_binder and is_respelled(a_body, b_body, from, to)
-    (:call(a_left, a_right), :call(b_left, b_right)) =>
-      is_respelled(a_left, b_left, from, to) and is_respelled(a_right, b_right, from, to)
-    else => false
-  }
-}
-
 proof fn respelling_keeps_clashes(
   a: Term,
   b: Term,
@@ -58,7 +44,7 @@ proof fn respelling_keeps_clashes(
   name: Text,
   argument: Shape,
 ) {
-  require is_respelled(a, b, from, to), name != from, name != to
+  require is_filled_in(a, b, from, :variable(to)), name != from, name != to
   claim free_count(shape(a), name) == free_count(shape(b), name)
   claim clash_count(a, name, argument) == clash_count(b, name, argument)
 }

@@ -5,6 +5,7 @@ import ./layout { Notation }
 import ./library { Library, Source }
 import ./parse { mistake_in_name }
 import ./scene { Scene }
+import ./spotlight { Spotlight }
 import ./strategy { Strategy }
 import ./trail { Trail }
 
@@ -26,9 +27,7 @@ pub type App {
   pub listed: Size,
   pub draft: Text = "",
   pub name_draft: Text = "",
-  // This lets the screen tell that a name was just chosen or a term opened, even the same one
-  // again.
-  pub readonly openings: Int = 0,
+  pub spotlight: Spotlight = Spotlight.new(),
   pub reply: Reply? = none,
   last_scene: Frozen<Scene>? = none,
 }
@@ -52,8 +51,9 @@ pub fn App.new(library: Frozen<Library>, start: Size, strategy: Strategy = :oute
 // Changes to another exercise, and keeps the student's settings.
 pub fn App.open(edit self, index: Size) {
   uses_names = @notation.uses_names
-  self = App { ..App.new(@library, index, @trail.strategy), openings: @openings + 1 }
+  self = App { ..App.new(@library, index, @trail.strategy), spotlight: @spotlight }
   @notation.uses_names = uses_names
+  @spotlight.return_to_renaming()
 }
 
 // Returns what Now and Next show, with terms that are wrapped at that width.
@@ -97,7 +97,7 @@ pub fn App.submit_name(edit self) {
     @reply = :problem(clash.explain(objection, name))
   } else {
     @dialog = none
-    @openings += 1
+    @spotlight.return_to_renaming()
   }
 }
 

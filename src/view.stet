@@ -6,6 +6,7 @@ import ./comparison { outcome_text }
 import ./dialogs
 import ./paint
 import ./scene { Drawing, Pick, Scene }
+import ./spotlight { Spotlight }
 import ./step { Tally }
 import ./strategy { Strategy }
 import ./term { max_parts }
@@ -20,7 +21,7 @@ const warning = Style { color: :yellow, bold: true }
 const other_rows = 8
 
 // This runs again after every key or timer, so the state changes only inside a handler, apart from
-// the scene that's kept for the next time.
+// the scene and the spotlight, which are kept for the next time.
 pub fn show(edit app: App) {
   // A key goes to the first call that asks for it, and every scrolling list asks for PgUp and PgDn.
   // So this has to come before anything is drawn.
@@ -37,6 +38,7 @@ pub fn show(edit app: App) {
 
     // A term's rows leave room for the margins and a scrollbar.
     scene = app.scene(max(columns - 3, 1))
+    app.spotlight.aim(app.source, app.trail, scene)
     remarks = remarks_on(app, scene)
     term_rows = max((rows - other_rows - remarks.size) / 2, 2)
     if scene.pick is some(pick) {
@@ -57,12 +59,12 @@ pub fn show(edit app: App) {
 // `term_rows` is the most that one term may take up.
 fn next_step(app: App, scene: Scene, pick: Pick, remarks: [Run], term_rows: Size) {
   heading("Now", selection_text(pick, scene.redex_count, app.trail.strategy))
-  term_box("now", app, scene, scene.now, term_rows)
+  term_box("now", app.spotlight, scene.now, term_rows)
   remark_rows(remarks)
   heading("Next", if pick.is_renaming { "renaming, c chooses the name" } else { "substitution" })
   indented(() => ui.text(pick.explanation))
   if pick.after is some(after) {
-    term_box("next", app, scene, after, term_rows)
+    term_box("next", app.spotlight, after, term_rows)
   } else {
     message = "This step can't be taken: the term would have over {max_parts.with_commas()} parts."
     indented(() => ui.text(message, style: warning))
@@ -72,7 +74,7 @@ fn next_step(app: App, scene: Scene, pick: Pick, remarks: [Run], term_rows: Size
 // With no step to show, the term is either finished or one at which the strategy has stopped.
 fn result(app: App, scene: Scene, remarks: [Run], term_rows: Size) {
   heading("Now", if scene.is_finished { "finished" } else { "stopped" })
-  term_box("now", app, scene, scene.now, 2 * term_rows)
+  term_box("now", app.spotlight, scene.now, 2 * term_rows)
   remark_rows(remarks)
   if scene.is_finished {
     indented(() => ui.text("Finished: no reduction remains anywhere inside it.", style: good))
@@ -118,8 +120,8 @@ fn remark_rows(remarks: [Run]) {
   for remark in remarks { indented(() => ui.label(remark.text, style: remark.style)) }
 }
 
-// A term that's too tall scrolls, and goes back to its drawing's `top` at each new step.
-fn term_box(name: Str, app: App, scene: Scene, drawing: Drawing, max_rows: Size) {
+// A term that's too tall scrolls, and the spotlight says when it goes back to its `top`.
+fn term_box(name: Str, spotlight: Spotlight, drawing: Drawing, max_rows: Size) {
   Drawing { pieces, rows, top } = drawing
   height = min(rows.size, max_rows)
   ui.scroll_list(name, rows.size, takes_focus: false, height: :fixed(height), index => {
@@ -127,16 +129,9 @@ fn term_box(name: Str, app: App, scene: Scene, drawing: Drawing, max_rows: Size)
     indented(() => ui.styled_text(row.runs(pieces), wraps: false))
   })
 
+  // `has_changed` is false when a box is first drawn, which is just when a timer of 0s goes off.
   is_new = ui.after(name, 0s)
-  pick = scene.pick?.number else -1
-  renaming = if scene.pick?.is_renaming == true {
-    "{app.openings} {app.trail.now.chosen_name is none}"
-  } else {
-    ""
-  }
-
-  showing = "{app.source.text} {app.trail.stage_count()} {pick} {renaming} {top}"
-  has_moved = ui.has_changed(name, showing)
+  has_moved = ui.has_changed(name, spotlight.cue(drawing))
   if is_new or has_moved { ui.scroll_to(name, top) }
 }
 

@@ -2,9 +2,10 @@
 import ./attempt { Attempt }
 import ./comparison { Comparison }
 import ./layout { Notation }
-import ./library { Library, Source }
+import ./library { Library }
 import ./parse { mistake_in_name }
 import ./scene { Scene }
+import ./source { Source }
 import ./spotlight { Spotlight }
 import ./strategy { Strategy }
 import ./trail { Trail }

@@ -2,7 +2,8 @@
 import extra/term_ui as ui
 import extra/tui { Run, Style }
 import ./app { App, Reply }
-import ./library { Library, Source }
+import ./library { Library }
+import ./source { Source }
 
 const width: ui.Length = :fixed(80)
 const list_height: ui.Length = :percent(80)
@@ -71,7 +72,7 @@ fn exercises(edit app: App) {
 
 fn definitions(edit app: App) {
   ui.dialog("definitions", "Definitions", width: width, height: list_height, () => {
-    sources = app.library.sources.values()
+    sources = app.library.definition_sources()
     ui.scroll_list("names", sources.size, index => source_line(app.library, sources[index]))
     close_on_escape(edit app)
   })

@@ -41,7 +41,7 @@ fn model_count(body: Nameless) -> Int? {
 }
 
 fn model_names(term: Nameless, library: Library) -> List<Text> {
-  library.sources.keys().filter(name => nameless(library.definitions[name].term) == term)
+  library.definitions.keys().filter(name => nameless(library.definitions[name].term) == term)
 }
 
 fn is_known(term: Nameless, library: Library) -> Bool {

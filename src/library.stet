@@ -1,19 +1,16 @@
 // The definitions and the terms that have been loaded.
 import scan { ParseError }
-import ./parse { Meanings, Parsed, parse_entry }
-import ./passages { Passage, code_of, only_passage, passages }
+import ./parse { Parsed, parse_entry }
+import ./passages { Passage, only_passage, passages }
 import ./same { is_same }
+import ./source { Source }
 import ./term { Term }
-
-// How an entry was written: on one line, and with its comment set apart.
-pub data Source { text: Text, note: Text, meanings: Frozen<Meanings> }
 
 // A term to reduce.
 pub data Exercise { source: Source, term: Term }
 
 pub type Library {
   pub readonly definitions: Map<Text, Parsed> = Map(),
-  pub readonly sources: Map<Text, Source> = Map(),
   pub readonly exercises: List<Exercise> = [],
   next_serial: Int = 0,
 }
@@ -34,6 +31,11 @@ pub fn Library.add(edit self, text: Str) -> Text? { @add_passage(only_passage(te
 // Adds each entry of a file.
 pub fn Library.load(edit self, text: Str) {
   for passage in passages(text) { _ = @add_passage(passage) }
+}
+
+// How each definition was written, in the order in which the names were first defined.
+pub fn Library.definition_sources(self) -> List<Source> {
+  @definitions.map((_, definition) => definition.source)
 }
 
 // The entry as it was written, after a flag such as "[old I, free y]" if any name in it would now
@@ -57,24 +59,11 @@ fn Library.add_passage(edit self, passage: Passage) -> Text? {
   }
 
   @next_serial = entry.next_serial
-  source = source_of(passage.text, entry.meanings)
   if entry.name is some(name) {
     @definitions[name] = entry.parsed
-    @sources[name] = source
   } else {
-    @exercises.push(Exercise { source, term: entry.parsed.term })
+    @exercises.push(Exercise { source: entry.parsed.source, term: entry.parsed.term })
   }
 
   entry.name
-}
-
-fn source_of(text: Str, take meanings: Meanings) -> Source {
-  lines = text.lines()
-  code = lines.map(line => code_of(line)).filter(line => not line.is_empty())
-  notes = lines.filter_map(line => line.cut('#').1?.trim())
-  Source {
-    text: code.join(" ").replace("\\", "λ"),
-    note: notes.join(" "),
-    meanings: Frozen.of(meanings),
-  }
 }

@@ -10,7 +10,8 @@ test "a file has definitions and terms, and an indented line continues the one a
   library = loaded(
     "\u{feff}# Heading\r\n\r\nk = \\x y.  # keeps\r\n   x\r\n  i = λx.x\r\nk i  # Try\r\nk\r\n"
   )
-  expect library.sources["k"].text == "k = λx y. x" and library.sources["k"].note == "keeps"
+  source = library.definitions["k"].source
+  expect source.text == "k = λx y. x" and source.note == "keeps"
   expect library.definitions.keys() == ["k", "i"]
   expect library.exercises.map(exercise => written(exercise.term))
     == ["(λx.λy.x) (λx.x)", "λx.λy.x"]

@@ -2,18 +2,17 @@
 // can stand for λ.
 import scan { ParseError, Scanner }
 import ./numeral { numeral, numeral_parts }
+import ./source { Meanings, Source }
 import ./term { Binder, Term, call, function, max_parts }
 
 const name_chars = ascii_set_where(c => c is 'a'..='z' | 'A'..='Z' | '0'..='9' | '_' | '\'')
 
-// A term, with every name and number spelled out, and how many parts that gives it.
-pub data Parsed { term: Term, parts: Int }
-
-// What each name that isn't a parameter was read as: a definition's term, or a free variable.
-pub type Meanings = Map<Text, Term>
+// A term with every name and number spelled out, how many parts that gives it, and how it was
+// written.
+pub data Parsed { term: Term, parts: Int, source: Source }
 
 // `name` is there if the entry is a definition. `next_serial` is the first that it didn't use.
-pub data Entry { name: Text?, parsed: Parsed, meanings: Meanings, next_serial: Int }
+pub data Entry { name: Text?, parsed: Parsed, next_serial: Int }
 
 type Parser {
   input: Scanner,
@@ -33,8 +32,7 @@ pub fn parse_entry(text: Str, definitions: Map<Text, Parsed>, first_serial: Int)
   whole = parser.whole_term()
   Entry {
     name: parser.defining,
-    parsed: Parsed { term: whole, parts: parser.parts },
-    meanings: parser.meanings,
+    parsed: Parsed { term: whole, parts: parser.parts, source: Source.new(text, parser.meanings) },
     next_serial: parser.next_serial,
   }
 }

@@ -5,12 +5,12 @@ import ./numeral { number_of }
 
 test "a file keeps its terms if all of it is indented, or its lines end in CR" {
   library = loaded(each("  id = λx. x\n  1 2\n  3\n", "# Mine\rid = λx. x\r1 2\r3\r"))
-  expect library.sources.get("id")?.text == "id = λx. x"
+  expect library.definitions.get("id")?.source.text == "id = λx. x"
   expect library.exercises.map(exercise => exercise.source.text) == ["1 2", "3"]
 }
 
 test "an indented line can begin with a definition's =" {
-  expect loaded("id\n  = λx. x").sources.get("id")?.text == "id = λx. x"
+  expect loaded("id\n  = λx. x").definitions.get("id")?.source.text == "id = λx. x"
 }
 
 // The number that each of a file's terms comes to, with the standard definitions.
@@ -111,7 +111,7 @@ test "however entries are laid out, each is read whole and none is run into anot
 
   text = file_of(drafts, margin, line_end)
   library = loaded(text)
-  expect library.sources.values().map(source => source.text) == definitions
+  expect library.definition_sources().map(source => source.text) == definitions
   expect library.exercises.map(exercise => exercise.source.text) == terms
 
   // The prompt and --term read one entry as a file does, and refuse any other number.
@@ -186,7 +186,7 @@ fn SampleLine.indent(self) -> Indent {
 
 // The indexes of each entry's lines, in the file's order.
 fn entries_of(library: Library) -> List<List<Int>> {
-  sources = library.sources.values() + library.exercises.map(exercise => exercise.source)
+  sources = library.definition_sources() + library.exercises.map(exercise => exercise.source)
   sources.map(source => source.text.words().filter_map(word => (try word.to_int()) - 1)).sorted()
 }
 

@@ -1,8 +1,8 @@
 // When a term that's too tall for its box scrolls back to the row at which it opens.
 //
 // It stays wherever the student has scrolled it until the spotlight moves, or that row does.
-import ./library { Source }
 import ./scene { Drawing, Scene }
+import ./source { Source }
 import ./trail { Trail }
 
 // What Now and Next are about. The spotlight moves whenever this changes.

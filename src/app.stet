@@ -3,7 +3,7 @@ import ./attempt { Attempt }
 import ./comparison { Comparison }
 import ./layout { Notation }
 import ./library { Library }
-import ./parse { mistake_in_name }
+import ./parse { explain_mistake, mistake_in_name }
 import ./scene { Scene }
 import ./source { Source }
 import ./spotlight { Spotlight }
@@ -71,8 +71,7 @@ pub fn App.scene(edit self, columns: Size) -> Frozen<Scene> {
 // Opens the draft if it's a term. After a definition or a mistake, the prompt stays open.
 pub fn App.submit_draft(edit self) {
   defined = @library.edit_value(library => library.add(@draft)) catch e {
-    lead = if @draft.has('\n') { "Line {e.line}, column" } else { "Column" }
-    @reply = :problem("{lead} {e.column}: {e.message}")
+    @reply = :problem(capitalized(explain_mistake(e, @draft)))
     return
   }
 
@@ -81,6 +80,8 @@ pub fn App.submit_draft(edit self) {
   @draft.clear()
   @reply = :defined(name)
 }
+
+fn capitalized(sentence: Str) -> Text { sentence[..1].upper_ascii() + sentence[1..] }
 
 // Does nothing unless the next step is a renaming.
 pub fn App.ask_for_name(edit self) {

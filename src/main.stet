@@ -9,6 +9,7 @@ import terminal
 import extra/term_ui as ui
 import ./app { App }
 import ./library { Library }
+import ./parse { explain_mistake }
 import ./view
 
 // Reduces terms of the lambda calculus, one step at a time.
@@ -54,8 +55,7 @@ fn load(options: Options) -> App {
 
   if options.term is some(text) {
     defined = library.add(text) catch e {
-      lead = if text.has('\n') { "line {e.line}, column" } else { "column" }
-      fail Failure { message: "--term: {lead} {e.column}: {e.message}" }
+      fail Failure { message: "--term: {explain_mistake(e, text)}" }
     }
 
     if defined is not none {

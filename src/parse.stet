@@ -148,6 +148,13 @@ fn Parser.too_large(self) -> ParseError {
   @input.error("this term has more than {max_parts.with_commas()} parts")
 }
 
+// Says where a mistake is in text that was typed, and what it is. The line is left out if the text
+// has only one.
+pub fn explain_mistake(mistake: ParseError, text: Str) -> Text {
+  line: Text = if text.has('\n') { "line {mistake.line}, " } else { "" }
+  "{line}column {mistake.column}: {mistake.message}"
+}
+
 // Says why the text couldn't be written after a λ as one parameter, or returns none if it could.
 pub fn mistake_in_name(text: Str) -> Text? {
   if text.is_empty() {

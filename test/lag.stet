@@ -6,7 +6,7 @@ const up = "\x1b[A"
 fn check_long_list() {
   var student = Student.new("Y (pair 1)")
   student.run(10s)
-  student.count(10s)
+  student.wait_for_rows(10s)
   student.expect_to_see([
     "your steps 6,652 substitutions",
     "outermost-first 6,652 substitutions",
@@ -34,7 +34,7 @@ fn check_large_term(term: Str) {
   var student = Student.new(term)
   student.hold("\r", 2, 5s)
   student.run(40s)
-  student.count(40s)
+  student.wait_for_rows(40s)
   student.expect_to_see(["The run ended: outermost-first gave up at 100,000"])
 
   // The screen is drawn as often for ↑ as for a slice of work, and n writes the terms out afresh.

@@ -15,7 +15,7 @@ fn check_known_counts() {
   }
 
   var student = Student.new("Y f")
-  student.count(10s)
+  student.wait_for_rows(10s)
   student.expect_to_see([
     "none finished",
     "outermost-first 9,994 substitutions {too_large}",
@@ -37,17 +37,18 @@ const light_terms: List<Text> = [
 ]
 
 // README.md names these kinds as slower, since the redex grows too, or a λ is renamed each time.
-const heavy_terms: List<Text> = [
-  "Y pred",
-  `Y (λr n. r (succ n)) 0`,
-  `Y (λr x. r (f x)) a`,
-  "Y times",
-]
+// Each has a time limit of its own.
+const heavy_terms: Map<Text, Duration> = Map.of_pairs([
+  ("Y pred", 30s),
+  (`Y (λr n. r (succ n)) 0`, 30s),
+  (`Y (λr x. r (f x)) a`, 30s),
+  ("Y times", 90s),
+])
 
 // The rows take every strategy to its end, as a run does.
 fn check_rows(term: Str, limit: Duration) {
   var student = Student.new(term)
-  student.count(limit)
+  student.wait_for_rows(limit)
   student.expect_to_see(["grew past 20,000 parts"])
 }
 
@@ -58,7 +59,5 @@ fn main() {
     if not heavy_terms.has(term) { check_rows(term, 10s) }
   }
 
-  for term in heavy_terms {
-    check_rows(term, if term == "Y times" { 90s } else { 30s })
-  }
+  for term, limit in heavy_terms { check_rows(term, limit) }
 }

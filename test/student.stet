@@ -1,4 +1,5 @@
-// Presses keys in the built program, PROGRAM, and times its answers.
+// Presses keys in the built program, PROGRAM, and times its answers. Every script drives it this
+// way.
 import error
 import exec
 import io
@@ -9,9 +10,11 @@ import extra/tui
 // The program, on a terminal of its own.
 pub type Student { child: exec.Child, screen: tui.Pane, title: Text }
 
-pub fn Student.new(term: Str) -> Student {
+// Starts the program on a file that holds `text`, or with no arguments, and waits for its screen.
+pub fn Student.new(text: Str?) -> Student {
   program = settings.program("PROGRAM") else panic("PROGRAM isn't set")
-  io.save("term.lam", term)
+  if text is some(contents) { io.save("terms.lam", contents) }
+  command: Command = if text is none { program } else { "{program} terms.lam" }
   options = exec.Start {
     input: :terminal,
     output: :terminal,
@@ -20,15 +23,30 @@ pub fn Student.new(term: Str) -> Student {
     input_permit: exec.any_input(),
   }
 
-  :started(child) = exec.start("{program} term.lam", options) else panic("it didn't start")
-  var student = Student { child, screen: tui.Pane.new(80, 24, 0), title: term.first_bytes(30) }
+  :started(child) = exec.start(command, options) else panic("it didn't start")
+  title = text?.first_bytes(30) else "the first example"
+  var student = Student { child, screen: tui.Pane.new(80, 24, 0), title }
   student.wait_for("the first screen", 10s, shown => shown.contains("q quit"))
   student
 }
 
-fn Student.press(self, keys: Str) {
+pub fn Student.press(self, keys: Str) {
   terminal = Exec.stream(@child, :input) else panic("it has no terminal")
   terminal.add(keys.bytes)
+}
+
+// Plays the next piece of output on the screen, or returns false if the program has closed it.
+fn Student.take_output(edit self, what: Str, start: MonotonicTime, limit: Duration) -> Bool {
+  left = limit - (Clock.monotonic() - start)
+  if left <= 0s { fail @failure("{what} took over {limit}") }
+  terminal = Exec.stream(@child, :input) else panic("it has no terminal")
+  piece = tasks.limit_waits(left, () => terminal.next()) catch e {
+    fail @failure("{what} didn't come within {limit}: {e}")
+  }
+
+  bytes = piece else return false
+  _ = @screen.push(bytes)
+  true
 }
 
 // The words on the screen, with one space between each.
@@ -36,21 +54,17 @@ fn Student.shown(self) -> Text { @screen.frame(0).text().words().list().join(" "
 
 // Waits for the screen to be as `is_ready` wants it, and prints how long that took.
 fn Student.wait_for(edit self, what: Str, limit: Duration, is_ready: fn(Str) -> Bool) {
-  terminal = Exec.stream(@child, :input) else panic("it has no terminal")
   start = Clock.monotonic()
   while @screen.is_updating() or not is_ready(@shown()) {
-    left = limit - (Clock.monotonic() - start)
-    output = if left > 0s {
-      tasks.limit_waits(left, () => terminal.next()) catch _ { none }
-    } else {
-      none
-    }
-
-    _ = @screen.push(output else fail @failure("{what} took over {limit}"))
+    if not @take_output(what, start, limit) { fail @failure("it ended before {what}") }
   }
 
   taken = Clock.monotonic() - start
   Console.print("On {@title}, {what} took {taken.ms()} ms")
+}
+
+pub fn Student.wait_to_see(edit self, text: Str, limit: Duration) {
+  @wait_for("showing {text}", limit, shown => shown.contains(text))
 }
 
 pub fn Student.run(edit self, limit: Duration) {
@@ -58,8 +72,8 @@ pub fn Student.run(edit self, limit: Duration) {
   @wait_for("the run", limit, shown => shown.contains("⋯") and not shown.contains("Finishing"))
 }
 
-pub fn Student.count(edit self, limit: Duration) {
-  @wait_for("counting", limit, shown => not shown.contains("still"))
+pub fn Student.wait_for_rows(edit self, limit: Duration) {
+  @wait_for("the rows", limit, shown => not shown.contains("still"))
 }
 
 // Presses the keys at once, and then opens the help and closes it.
@@ -68,6 +82,16 @@ pub fn Student.hold(edit self, key: Str, presses: Size, limit: Duration) {
   @wait_for("{presses} keys", limit, shown => shown.contains("One Step Apart"))
   @press("\x1b")
   @wait_for("closing the help", limit, shown => not shown.contains("One Step Apart"))
+}
+
+// Presses q, and checks that the program ends cleanly.
+pub fn Student.quit(edit self, limit: Duration) {
+  @press("q")
+
+  // It can't end while the terminal's buffer is full.
+  start = Clock.monotonic()
+  while @take_output("quitting", start, limit) {}
+  if exec.wait_for_end(@child) is not :exited(0) { fail @failure("it didn't end cleanly") }
 }
 
 pub fn Student.expect_to_see(self, texts: [Text]) {

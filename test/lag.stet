@@ -1,7 +1,5 @@
 // Times the built program with a large term under Now.
-import ./student { Student }
-
-const up = "\x1b[A"
+import ./student { Student, up }
 
 fn check_long_list() {
   var student = Student.new("Y (pair 1)")

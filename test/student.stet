@@ -7,26 +7,42 @@ import settings
 import tasks
 import extra/tui
 
-// The program, on a terminal of its own.
-pub type Student { child: exec.Child, screen: tui.Pane, title: Text }
+pub const left = "\x1b[D"
+pub const right = "\x1b[C"
+pub const up = "\x1b[A"
+pub const page_up = "\x1b[5~"
+pub const page_down = "\x1b[6~"
+pub const clear_line = "\x15"
+
+pub fn pasted(text: Str) -> Text { "\x1b[200~{text}\x1b[201~" }
+
+// The program, on a terminal of its own. `output` is all that it has written there.
+pub type Student { child: exec.Child, screen: tui.Pane, title: Text, output: List<u8> = [] }
 
 // Starts the program on a file that holds `text`, or with no arguments, and waits for its screen.
-pub fn Student.new(text: Str?) -> Student {
+pub fn Student.new(
+  text: Str?,
+  size: (tui.Dimension, tui.Dimension) = (80, 24),
+  limit: Duration = 10s,
+) -> Student {
+  (columns, rows) = size
   program = settings.program("PROGRAM") else panic("PROGRAM isn't set")
   if text is some(contents) { io.save("terms.lam", contents) }
   command: Command = if text is none { program } else { "{program} terms.lam" }
   options = exec.Start {
     input: :terminal,
     output: :terminal,
-    rows: 24,
-    columns: 80,
+    error: :terminal,
+    rows,
+    columns,
+    settings: [exec.EnvVar { name: "TERM", value: "xterm-256color" }],
     input_permit: exec.any_input(),
   }
 
   :started(child) = exec.start(command, options) else panic("it didn't start")
   title = text?.first_bytes(30) else "the first example"
-  var student = Student { child, screen: tui.Pane.new(80, 24, 0), title }
-  student.wait_for("the first screen", 10s, shown => shown.contains("q quit"))
+  var student = Student { child, screen: tui.Pane.new(columns, rows, 0), title }
+  student.wait_for("the first screen", limit, shown => shown.contains("q quit"))
   student
 }
 
@@ -37,15 +53,16 @@ pub fn Student.press(self, keys: Str) {
 
 // Plays the next piece of output on the screen, or returns false if the program has closed it.
 fn Student.take_output(edit self, what: Str, start: MonotonicTime, limit: Duration) -> Bool {
-  left = limit - (Clock.monotonic() - start)
-  if left <= 0s { fail @failure("{what} took over {limit}") }
+  remaining = limit - (Clock.monotonic() - start)
+  if remaining <= 0s { fail @failure("{what} took over {limit}") }
   terminal = Exec.stream(@child, :input) else panic("it has no terminal")
-  piece = tasks.limit_waits(left, () => terminal.next()) catch e {
+  piece = tasks.limit_waits(remaining, () => terminal.next()) catch e {
     fail @failure("{what} didn't come within {limit}: {e}")
   }
 
   bytes = piece else return false
   _ = @screen.push(bytes)
+  @output.extend(bytes)
   true
 }
 
@@ -91,12 +108,24 @@ pub fn Student.quit(edit self, limit: Duration) {
   // It can't end while the terminal's buffer is full.
   start = Clock.monotonic()
   while @take_output("quitting", start, limit) {}
+
+  // The interface survives a panic, and reports it this way once the screen has closed.
+  if @output.cut_bytes("task stopped").1 is some(report) {
+    fail @failure("it panicked{report.first_items(1000).utf8_lossy()}")
+  }
+
   if exec.wait_for_end(@child) is not :exited(0) { fail @failure("it didn't end cleanly") }
 }
 
 pub fn Student.expect_to_see(self, texts: [Text]) {
   for text in texts {
     if not @shown().contains(text) { fail @failure("it didn't show {text}") }
+  }
+}
+
+pub fn Student.expect_never_shown(self, texts: [Text]) {
+  for text in texts {
+    if @output.contains(text) { fail @failure("it showed {text}") }
   }
 }
 

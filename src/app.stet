@@ -21,7 +21,7 @@ pub type App {
   pub notation: Notation,
   pub trail: Trail,
   pub readonly comparison: Comparison,
-  // A strategy that's taking the current term to its end. The trail gets its steps when it stops.
+  // A strategy that's taking the current term to its end. The trail gets its steps when it ends.
   pub readonly run: Attempt? = none,
   pub dialog: Dialog? = none,
   // The exercise that's highlighted in the list.
@@ -109,7 +109,7 @@ pub fn App.start_run(edit self) {
   @work()
 }
 
-pub fn App.stop_run(edit self) {
+pub fn App.end_run(edit self) {
   if @run.take() is some(attempt) { @trail.take_run(attempt) }
 }
 
@@ -120,7 +120,7 @@ pub fn App.has_work(self) -> Bool { @run is not none or @comparison.is_running()
 pub fn App.work(edit self) {
   if edit @run is some(attempt) {
     attempt.advance(work_budget)
-    if attempt.outcome is :running { @comparison.advance(work_budget / 10) } else { @stop_run() }
+    if attempt.outcome is :running { @comparison.advance(work_budget / 10) } else { @end_run() }
   } else {
     // Keys wait for no more than two budgets, however many strategies are going.
     @comparison.advance(2 * work_budget / max(@comparison.running_count(), 2))

@@ -17,6 +17,17 @@ pub type Outcome =
   | too_large  // The next term would have more than `max_parts`.
   | gave_up    // It reached its limit of substitutions.
 
+pub fn Outcome.description(self) -> Text {
+  match self {
+    :running => "still going"
+    :finished => "finished"
+    :stopped => "stopped, not finished"
+    :loops => "loops for ever"
+    :too_large => "grew past {max_parts.with_commas()} parts"
+    :gave_up => "gave up at {max_substitutions.with_commas()}"
+  }
+}
+
 pub type Attempt {
   pub readonly strategy: Strategy,
   pub readonly start: Term,

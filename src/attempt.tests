@@ -62,7 +62,7 @@ test "a loop is noticed, even if its names change or it starts late" {
   expect attempted(:outermost, "5 I (Y (7 I))").outcome == :loops
 }
 
-test "a term that outgrows the limit is stopped before it does" {
+test "an attempt ends before its term outgrows the limit" {
   attempt = attempted(each(Strategy.all), "(λx. x x x) (λx. x x x 1000)")
   expect attempt.outcome == :too_large and part_count(attempt.term()) is not none
 }

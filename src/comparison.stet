@@ -1,7 +1,7 @@
 // Every strategy's attempt at one term, side by side.
-import ./attempt { Attempt, Outcome, max_substitutions }
+import ./attempt { Attempt }
 import ./strategy { Strategy, is_finished }
-import ./term { Term, max_parts }
+import ./term { Term }
 
 pub type Comparison { pub readonly attempts: List<Attempt> }
 
@@ -66,15 +66,4 @@ pub fn Comparison.verdict(self) -> Text {
   if quickest.is_empty() { return "none finished" }
   if quickest.size == Strategy.all.size { return "all four tie" }
   "quickest: {quickest.map(strategy => strategy.title).join(", ")}"
-}
-
-pub fn outcome_text(outcome: Outcome) -> Text {
-  match outcome {
-    :running => "still going"
-    :finished => "finished"
-    :stopped => "stopped, not finished"
-    :loops => "loops for ever"
-    :too_large => "grew past {max_parts.with_commas()} parts"
-    :gave_up => "gave up at {max_substitutions.with_commas()}"
-  }
 }

@@ -25,7 +25,7 @@ fn progress(edit app: App) {
   count = attempt.tally.substitutions.with_commas()
   ui.dialog("run", "Finishing {attempt.strategy.title}", () => {
     ui.label("{count} substitutions so far")
-    if ui.is_pressed(:escape, help: "stop here") { app.stop_run() }
+    if ui.is_pressed(:escape, help: "stop here") { app.end_run() }
     ui.key_help()
   })
 }

@@ -222,7 +222,7 @@ pub fn Trail.take_run(edit self, attempt: Attempt) {
       and @now.tally.renamings == old @now.tally.renamings + attempt.tally.renamings
   }
 
-  // A run that stops at the size limit leaves the student looking at the step that was refused.
+  // A run that ends at the size limit leaves the student looking at the step that was refused.
   claim if attempt.outcome is :too_large {
     @now.next_step() is some(next) and size_of(next.after) > max_parts
   }

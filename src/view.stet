@@ -2,7 +2,6 @@
 import extra/term_ui as ui
 import extra/tui { Run, Style }
 import ./app { App }
-import ./comparison { outcome_text }
 import ./dialogs
 import ./paint
 import ./scene { Drawing, Pick, Scene }
@@ -105,7 +104,7 @@ fn remarks_on(app: App, scene: Scene) -> List<Run> {
   }
 
   if app.trail.now.move is :run(strategy, outcome) and outcome is :loops | :too_large | :gave_up {
-    text = "The run ended: {strategy.title} {outcome_text(outcome)}."
+    text = "The run ended: {strategy.title} {outcome.description()}."
     remarks.push(Run { text, style: warning })
   }
 
@@ -163,7 +162,7 @@ fn comparison_table(app: App) {
   for attempt in app.comparison.attempts {
     is_followed = attempt.strategy == app.trail.strategy
     title = "{if is_followed { "▸" } else { " " }}{attempt.strategy.title}"
-    tally_row(title, attempt.tally, outcome_text(attempt.outcome))
+    tally_row(title, attempt.tally, attempt.outcome.description())
   }
 
   now = app.trail.now

@@ -50,7 +50,7 @@ test "f says so if its first step is too large, though another reduction was pic
   expect screen.press("f").contains("can't be taken: the term would have over 20,000 parts")
 }
 
-test "Esc stops a long run, and keeps its steps" {
+test "Esc ends a long run, and keeps its steps" {
   var screen = Screen.new("Y g")
   expect screen.press("f").contains("substitutions so far")
   expect screen.press("\ru").contains("substitutions so far")

@@ -1,7 +1,8 @@
 import ./model { nameless }
+import ./redexes { numbered_redex, redex_count }
 import ./samples { Letter, Sketch, parse_term, read_with }
 import ./step { step }
-import ./strategy { Strategy, numbered_redex, redex_count }
+import ./strategy { Strategy }
 import ./term { part_count }
 import ./tokens { tokens }
 

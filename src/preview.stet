@@ -2,8 +2,8 @@
 import ./marks { Mark, Marks, call_marks, function_marks, marks_at, merged, use_marks }
 import ./names { free_names, use_count }
 import ./place { Place, part_at }
+import ./redexes { redex_count }
 import ./step { Redex, Step }
-import ./strategy { redex_count }
 import ./term { Term }
 
 // `before` and `after` are the marks for the term on each side of the step.

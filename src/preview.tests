@@ -1,9 +1,10 @@
 import ./layout { Notation, Piece }
 import ./library { Library }
 import ./model { nameless, successors }
+import ./redexes { numbered_redex }
 import ./samples { Sketch, read_with, small_terms }
 import ./step { step }
-import ./strategy { Strategy, numbered_redex }
+import ./strategy { Strategy }
 import ./term { Binder, call, function }
 import ./tokens { Signs, expected_signs, tokens }
 

@@ -6,7 +6,8 @@ import ./library { Library }
 import ./marks { Marks }
 import ./paint { Row, rows }
 import ./preview { preview }
-import ./strategy { Strategy, redex_count, redex_number }
+import ./redexes { redex_count, redex_number }
+import ./strategy { Strategy }
 import ./term { part_count }
 import ./trail { Stage }
 

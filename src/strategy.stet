@@ -1,5 +1,6 @@
-// Finds the redexes in a term, and chooses among them.
-import ./place { Place, is_in_argument, is_in_lambda, is_inside, is_left_of, part_of }
+// Which redex each strategy takes, and when a term has none left.
+import ./place { Place, is_in_argument, is_in_lambda, is_inside, is_left_of }
+import ./redexes { is_redex, is_redex_at }
 import ./shape { Shape, bind, shape }
 import ./step { Step, step }
 import ./term { Term }
@@ -19,10 +20,6 @@ pub spec fn Strategy.reaches(self, place: Place) -> Bool {
     :by_name => not is_in_lambda(place) and not is_in_argument(place)
     :by_value => not is_in_lambda(place)
   }
-}
-
-pub spec fn is_redex_at(term: Term, place: Place) -> Bool {
-  part_of(term, place) is some(:call(:function(_, _), _))
 }
 
 // No reduction remains anywhere inside the term.
@@ -141,58 +138,10 @@ fn by_value(term: Term) -> Place? {
   if is_redex(term) { :here } else { none }
 }
 
-fn is_redex(term: Term) -> Bool { term is :call(:function(_, _), _) }
-
 pub fn has_no_redex(term: Term) -> Bool {
   claim result == is_finished(term)
 
   Strategy.outermost.choose(term) is none
-}
-
-pub fn redex_count(term: Term) -> Int {
-  match term {
-    :variable(_) => 0
-    :function(_, body) => redex_count(body)
-    :call(left, right) => own_count(term) + redex_count(left) + redex_count(right)
-  }
-}
-
-// Redexes are numbered from 0, in the order in which they begin when the term is written out.
-pub fn redex_number(term: Term, place: Place) -> Int {
-  match (term, place) {
-    (_, :here) => 0
-    (:function(_, body), :body(rest)) => redex_number(body, rest)
-    (:call(left, _), :left(rest)) => own_count(term) + redex_number(left, rest)
-    (:call(left, right), :right(rest)) =>
-      own_count(term) + redex_count(left) + redex_number(right, rest)
-    else => panic("the place isn't in the term")
-  }
-}
-
-pub fn numbered_redex(term: Term, number: Int) -> Place? {
-  claim if result is some(place) { is_redex_at(term, place) }
-
-  var to_skip = number
-  skip_redexes(term, edit to_skip)
-}
-
-fn skip_redexes(term: Term, edit to_skip: Int) -> Place? {
-  claim if result is some(place) { is_redex_at(term, place) }
-
-  match term {
-    :variable(_) => none
-    :function(_, body) => :body(try skip_redexes(body, edit to_skip))
-    :call(left, right) => {
-      if is_redex(term) and to_skip == 0 { return :here }
-      to_skip -= own_count(term)
-      if skip_redexes(left, edit to_skip) is some(place) { return :left(place) }
-      :right(try skip_redexes(right, edit to_skip))
-    }
-  }
-}
-
-fn own_count(term: Term) -> Int {
-  if is_redex(term) { 1 } else { 0 }
 }
 
 proof fn binding_moves_no_pick(strategy: Strategy, whole: Shape, name: Text, depth: Int) {

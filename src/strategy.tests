@@ -1,6 +1,7 @@
 import ./model {
   Nameless, by_name_number, by_value_number, innermost_successor, nameless, successors,
 }
+import ./redexes { numbered_redex, redex_count, redex_number }
 import ./samples { Sketch, parse_term, small_terms }
 import ./step { step }
 

@@ -3,12 +3,11 @@ import ./attempt { Attempt, Outcome }
 import ./clash { Clash, Objection, next_clash }
 import ./course { is_on_course }
 import ./place { Place }
+import ./redexes { is_redex_at, numbered_redex, redex_count, redex_number }
 import ./same { is_same }
 import ./shape { shape }
 import ./step { Step, Tally, step }
-import ./strategy {
-  Strategy, has_no_redex, is_finished, is_redex_at, numbered_redex, redex_count, redex_number,
-}
+import ./strategy { Strategy, has_no_redex, is_finished }
 import ./term { Term, max_parts, part_count, size_of }
 
 // How a stage was reached. A `run` is all the steps of an Attempt at once.

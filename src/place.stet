@@ -28,9 +28,8 @@ pub spec fn part_of(term: Term, place: Place) -> Term? {
 
 // Returns the term with `part` in place of what was there.
 pub fn with_part(term: Term, place: Place, take part: Term) -> Term {
+  // This rules out the panic, so a proof can tell that `step` returns wherever the cursor's does.
   proved require part_of(term, place) is not none
-
-  // Without this, a proof couldn't tell that `step` returns wherever `Cursor.take_step` does.
   claim never panics except ["deep recursion"]
   claim part_of(result, place) == old part
   claim differs_only_at(term, result, place)
